@@ -1,0 +1,43 @@
+// The classes on one side of a pair.
+import ./kerning { Glyph }
+
+// A class is named after one of its glyphs.
+pub type ClassName = Text
+
+pub type Classes {
+  pub readonly members: Map<ClassName, List<Glyph>>,
+  pub readonly class_of: Map<Glyph, ClassName>,
+}
+  // The two maps say the same thing.
+  claim every glyph, class in @class_of { @members.has(class) and @members[class].has(glyph) }
+  claim every class, glyphs in @members {
+    every glyph in glyphs { @class_of.get(glyph) == class }
+  }
+
+pub fn Classes.new() -> Classes { Classes { members: Map(), class_of: Map() } }
+
+// Puts the glyph in the class, unless it already has one. Returns whether it did.
+pub fn Classes.add(edit self, glyph: Glyph, class: ClassName) -> Bool {
+  if @class_of.has(glyph) { return false }
+  @class_of[glyph] = class
+  @members.get_or_insert(class, []).push(glyph)
+  true
+}
+
+pub proof fn a_glyph_has_at_most_one_class(
+  classes: Classes,
+  glyph: Glyph,
+  first: ClassName,
+  second: ClassName,
+) {
+  require classes.members.has(first) and classes.members[first].has(glyph)
+  require classes.members.has(second) and classes.members[second].has(glyph)
+  claim first == second
+}
+
+test "a glyph stays in the first class that it joins" {
+  var classes = Classes.new()
+  expect classes.add("A", "A") and classes.add("Aacute", "A")
+  expect not classes.add("Aacute", "V") and not classes.add("A", "A")
+  expect classes.members.keys() == ["A"] and classes.members["A"] == ["A", "Aacute"]
+}
