@@ -1,0 +1,42 @@
+// These tests call the real plistlib.
+
+fn read_sample(name: Str) -> Value { Plists.read(grants.readable("testdata/plists"), name) }
+
+test "what's written reads back the same, and is never replaced" {
+  folder = grants.writable("scratch")
+  row = Value.dict([
+    Entry { key: :text("V"), value: :integer(Int.min_value()) },
+    Entry { key: :text("<é&>"), value: :real(-0.1) },
+  ])
+  value = Value.dict([
+    Entry { key: :text("Z"), value: row },
+    Entry { key: :text("A"), value: :array([:text(" a ")]) },
+  ])
+
+  Plists.write(folder, "out.plist", value)
+  expect Plists.write(folder, "out.plist", :array([])) fails glue.LibraryError { .. }
+  expect Plists.read(folder.readable, "out.plist") == value
+}
+
+test "a value that kerning has no use for is described" {
+  expect read_sample("odd.plist") == :array([
+    :other("a Boolean"),
+    :other("an integer beyond 64 bits"),
+    :other("a date"),
+    :other("data"),
+    :array([:other("an array"), :other("a dictionary")]),
+  ])
+}
+
+test "nothing that's repeated is silently dropped" {
+  expect read_sample("repeated.plist") == :dict([
+    Entry { key: :text("V"), value: :integer(-80) },
+    Entry { key: :text("V"), value: :integer(-8) },
+  ])
+  expect read_sample("two_roots.plist") == :other("several dictionaries")
+}
+
+test "a damaged or missing file is a failure" {
+  expect read_sample("cut_short.plist") fails glue.LibraryError { .. }
+  expect read_sample("absent.plist") fails glue.LibraryError { .. }
+}

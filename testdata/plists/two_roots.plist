@@ -1,0 +1,5 @@
+<?xml version="1.0" encoding="UTF-8"?>
+<plist version="1.0">
+<dict><key>A</key><dict/></dict>
+<dict><key>T</key><dict/></dict>
+</plist>
