@@ -1,0 +1,37 @@
+// Confirms that the kerning names only glyphs that the font has.
+import ./input { KerningFile }
+import ./kerning { Glyph, Kerning }
+
+// Fails unless every glyph that the kerning file names is in the glyph list.
+pub fn confirm_glyphs(file: KerningFile, glyphs: Set<Glyph>) {
+  claim succeeds == every name: Glyph { glyphs.has(name) or not is_named(file, name) }
+
+  missing = missing_glyphs(file, glyphs)
+  if not missing.is_empty() { fail MissingGlyphs { pair_counts: missing } }
+}
+
+// Each missing glyph, with the number of pairs that name it.
+pub data MissingGlyphs { pair_counts: Map<Glyph, Int> }
+
+fn missing_glyphs(file: KerningFile, glyphs: Set<Glyph>) -> Map<Glyph, Int> {
+  claim every name: Glyph {
+    result.has(name) == (is_named(file, name) and not glyphs.has(name))
+  }
+
+  var pair_counts = Map<Glyph, Int>()
+  for left in file.lefts {
+    if not glyphs.has(left) { pair_counts[left] = 0 }
+  }
+
+  for pair, _ in file.kerning.pairs {
+    if not glyphs.has(pair.left) { pair_counts.increment(pair.left) }
+    if not glyphs.has(pair.right) and pair.right != pair.left { pair_counts.increment(pair.right) }
+  }
+
+  pair_counts
+}
+
+spec fn is_named(file: KerningFile, name: Glyph) -> Bool {
+  file.lefts.has(name)
+    or any pair, _ in file.kerning.pairs { pair.left == name or pair.right == name }
+}
