@@ -1,0 +1,107 @@
+// The kerning with its glyphs numbered, which is the form that the search for classes works on.
+import ./block { Block, Cell }
+import ./kerning { Glyph, Kerning, Pair, unkerned }
+
+// The kerning as seen from one side of the pairs, with that side's glyphs as the rows. Glyphs are
+// numbered in order of name, so the order of the designer's files makes no difference.
+pub data Side { names: List<Glyph>, rows: List<List<Cell>> }
+
+// Glyphs that aren't kerned on a side are left out of it.
+pub data Grid { left: Side, right: Side }
+
+pub fn Grid.of(kerning: Kerning) -> Grid {
+  pairs = kerning.pairs.filter((_, spacing) => spacing != unkerned).into_list()
+  lefts = numbered(pairs.map(((pair, _)) => pair.left))
+  rights = numbered(pairs.map(((pair, _)) => pair.right))
+  cells = pairs.map(((pair, spacing)) => {
+    Cell { row: lefts[pair.left], column: rights[pair.right], spacing }
+  })
+
+  flipped = cells.map(cell => Cell { ..cell, row: cell.column, column: cell.row })
+
+  Grid { left: Side.of(lefts.keys(), cells), right: Side.of(rights.keys(), flipped) }
+}
+
+fn numbered(names: [Glyph]) -> Map<Glyph, Size> {
+  var numbers = Map<Glyph, Size>()
+  for number, name in Set.of(names).keys().sorted() { numbers[name] = number }
+  numbers
+}
+
+fn Side.of(take names: List<Glyph>, cells: [Cell]) -> Side {
+  var rows = List.filled(names.size, List<Cell>())
+  for cell in cells { rows[cell.row].push(cell) }
+  for edit row in rows { row.sort_by_int(cell => cell.column) }
+  Side { names, rows }
+}
+
+// Divides up all of a side's glyphs. A group of two or more is a class.
+pub type Groups { pub readonly members: List<List<Size>>, pub readonly group_of: List<Size> }
+
+pub fn Groups.of(take members: List<List<Size>>) -> Groups {
+  var group_of = List<Size>.filled(members.sum(glyphs => glyphs.size), 0)
+  for group, glyphs in members {
+    for glyph in glyphs { group_of[glyph] = group }
+  }
+
+  Groups { members, group_of }
+}
+
+pub fn Side.ungrouped(self) -> Groups { Groups.of(List.filled_by(@names.size, glyph => [glyph])) }
+
+// Visits each block between these glyphs and a group on the other side, unless it's all unkerned.
+pub fn Side.each_block(self, glyphs: [Size], others: Groups, visit: fn(Block)) {
+  var by_group = Map<Size, List<Cell>>()
+  for glyph in glyphs {
+    for cell in @rows[glyph] {
+      by_group.get_or_insert(others.group_of[cell.column], []).push(cell)
+    }
+  }
+
+  for group, cells in by_group {
+    visit(Block { rows: glyphs, columns: others.members[group], cells })
+  }
+}
+
+// Returns how many entries these glyphs take if they're one group.
+pub fn Side.length(self, glyphs: [Size], others: Groups) -> Int {
+  var length = 0
+  @each_block(glyphs, others, block => { length += block.plan().length })
+  length
+}
+
+pub data Grouping { left: Groups, right: Groups }
+
+pub fn Grid.length(self, grouping: Grouping) -> Int {
+  grouping.left.members.sum(glyphs => @left.length(glyphs, grouping.right))
+}
+
+// Breaks up every class that doesn't shorten the table. Breaking one up can change what a class on
+// the other side saves, so this goes on until all that are left are worth keeping.
+pub fn Grid.prune(self, edit grouping: Grouping) {
+  loop {
+    left_changed = @left.prune(edit grouping.left, grouping.right)
+    right_changed = @right.prune(edit grouping.right, grouping.left)
+    if not left_changed and not right_changed { return }
+  }
+}
+
+// Returns whether it broke up any class.
+fn Side.prune(self, edit groups: Groups, others: Groups) -> Bool {
+  var kept = List<List<Size>>()
+  for glyphs in groups.members {
+    if glyphs.size > 1 and @is_shorter_as_class(glyphs, others) {
+      kept.push(glyphs)
+    } else {
+      for glyph in glyphs { kept.push([glyph]) }
+    }
+  }
+
+  has_changed = kept.size > groups.members.size
+  groups = Groups.of(kept)
+  has_changed
+}
+
+fn Side.is_shorter_as_class(self, glyphs: [Size], others: Groups) -> Bool {
+  @length(glyphs, others) < glyphs.sum(glyph => @length([glyph], others))
+}

@@ -1,0 +1,32 @@
+import ./helpers { kerning_of }
+
+test "kerned glyphs are numbered by name" {
+  grid = Grid.of(kerning_of(["T / o a / -60", "A / o / -5", "H / n / 0"]))
+  expect grid.left.names == ["A", "T"] and grid.right.names == ["a", "o"]
+  expect grid.right.rows[1] == [
+    Cell { row: 1, column: 0, spacing: :whole(-5) },
+    Cell { row: 1, column: 1, spacing: :whole(-60) },
+  ]
+}
+
+test "a class that saves an entry is kept" {
+  grid = Grid.of(kerning_of(["A Aacute / V / -80"]))
+  var grouping = Grouping { left: Groups.of([[0, 1]]), right: grid.right.ungrouped() }
+  grid.prune(edit grouping)
+  expect grouping.left.members == [[0, 1]] and grid.length(grouping) == 1
+}
+
+test "a class that only breaks even is broken up" {
+  grid = Grid.of(kerning_of(["A / V / -80", "L / V / -70"]))
+  var grouping = Grouping { left: Groups.of([[0, 1]]), right: grid.right.ungrouped() }
+  grid.prune(edit grouping)
+  expect grouping.left.members == [[0], [1]] and grid.length(grouping) == 2
+}
+
+test "of two classes that save the same entry, one is kept" {
+  grid = Grid.of(kerning_of(["A Aacute / V W / -80", "Aacute / W / 0"]))
+  var grouping = Grouping { left: Groups.of([[0, 1]]), right: Groups.of([[0, 1]]) }
+  grid.prune(edit grouping)
+  expect grouping.left.members == [[0], [1]] and grouping.right.members == [[0, 1]]
+  expect grid.length(grouping) == 2
+}
