@@ -1,0 +1,104 @@
+// Decides which glyphs on one side behave enough alike to share a class.
+import ./grid { Groups, Side }
+import ./kerning { Spacing, unkerned }
+import ./tally { Tally }
+
+// A glyph's usual spacing against a group on the other side.
+data Habit { group: Size, spacing: Spacing }
+
+// Glyphs with exactly the same habits, which are in order of group and are never unkerned.
+data Family { habits: List<Habit>, glyphs: List<Size> }
+
+// Groups a side's glyphs, given the groups on the other side. Each family joins the closest of the
+// groups so far, or else leads a new one. The largest go first, since they're likeliest to show
+// what the designer meant.
+pub fn group(side: Side, others: Groups) -> Groups {
+  var leaders = Leaders {}, members = List<List<Size>>()
+  var families = families_of(side, others)
+  families.sort_by(family => (-family.glyphs.size, -family.habits.size))
+  for family in families {
+    if leaders.closest(family) is some(leader) {
+      members[leader].extend(family.glyphs)
+    } else {
+      leaders.add(family.habits)
+      members.push(family.glyphs)
+    }
+  }
+
+  for edit glyphs in members { glyphs.sort() }
+  Groups.of(members)
+}
+
+// Joining replaces the family's own entries with an exception for each glyph and each difference.
+fn may_join(family: Family, shared: Int, differences: Int) -> Bool {
+  shared >= differences and family.glyphs.size * differences < family.habits.size
+}
+
+fn families_of(side: Side, others: Groups) -> List<Family> {
+  var by_habits = Map<List<Habit>, List<Size>>(), loners = List<Family>()
+  for glyph in 0..side.rows.size {
+    habits = habits_of(side, glyph, others)
+    if habits.is_empty() {
+      loners.push(Family { habits, glyphs: [glyph] })
+    } else {
+      by_habits.get_or_insert(habits, []).push(glyph)
+    }
+  }
+
+  by_habits.map((habits, glyphs) => Family { habits, glyphs }) + loners
+}
+
+// Taking the commonest spacing hides a slip, and keeps a large class from counting many times.
+fn habits_of(side: Side, glyph: Size, others: Groups) -> List<Habit> {
+  var tallies = Map<Size, Tally>()
+  for cell in side.rows[glyph] {
+    group = others.group_of[cell.column]
+    tallies.get_or_insert_by(group, () => Tally.new(others.members[group].size)).add(cell.spacing)
+  }
+
+  var habits = tallies.map((group, tally) => Habit { group, spacing: tally.commonest() })
+  habits.retain(habit => habit.spacing != unkerned)
+  habits.sort_by_int(habit => habit.group)
+  habits
+}
+
+// The habits of each group's first family. The index saves comparing with those that share none.
+type Leaders { habits: List<List<Habit>> = [], having: Map<Habit, List<Size>> = Map() }
+
+fn Leaders.add(edit self, habits: [Habit]) {
+  for habit in habits { @having.get_or_insert(habit, []).push(@habits.size) }
+  @habits.push(habits)
+}
+
+// Of the leaders that the family may join, returns the first with the fewest differences.
+fn Leaders.closest(self, family: Family) -> Size? {
+  var shared_with = List.filled(@habits.size, 0)
+  for habit in family.habits {
+    if @having.get(habit) is some(leaders) {
+      for leader in leaders { shared_with[leader] += 1 }
+    }
+  }
+
+  var closest: Size? = none, fewest = Int.max_value()
+  for leader, shared in shared_with {
+    // Each habit that isn't shared is a difference, which rules out most leaders cheaply.
+    if shared == 0 or not may_join(family, shared, family.habits.size - shared) { continue }
+    differences = groups_in_either(family.habits, @habits[leader]) - shared
+    if differences < fewest and may_join(family, shared, differences) {
+      closest = leader
+      fewest = differences
+    }
+  }
+
+  closest
+}
+
+fn groups_in_either(first: [Habit], second: [Habit]) -> Int {
+  var in_both = 0, at = 0
+  for habit in first {
+    while at < second.size and second[at].group < habit.group { at += 1 }
+    if at < second.size and second[at].group == habit.group { in_both += 1 }
+  }
+
+  first.size + second.size - in_both
+}
