@@ -9,6 +9,11 @@ data Habit { group: Size, spacing: Spacing }
 // Glyphs with exactly the same habits, which are in order of group and are never unkerned.
 data Family { habits: List<Habit>, glyphs: List<Size> }
 
+// Groups only the glyphs that have exactly the same pairs.
+pub fn group_identical(side: Side, other_side: Side) -> Groups {
+  Groups.of(families_of(side, other_side.ungrouped()).map(family => family.glyphs))
+}
+
 // Groups a side's glyphs, given the groups on the other side. Each family joins the closest of the
 // groups so far, or else leads a new one. The largest go first, since they're likeliest to show
 // what the designer meant.
@@ -30,8 +35,10 @@ pub fn group(side: Side, others: Groups) -> Groups {
 }
 
 // Joining replaces the family's own entries with an exception for each glyph and each difference.
+// A glyph by itself may just break even, since that can let a class form on the other side.
 fn may_join(family: Family, shared: Int, differences: Int) -> Bool {
-  shared >= differences and family.glyphs.size * differences < family.habits.size
+  is_worthwhile = family.glyphs.size == 1 or family.glyphs.size * differences < family.habits.size
+  shared >= differences and is_worthwhile
 }
 
 fn families_of(side: Side, others: Groups) -> List<Family> {

@@ -1,0 +1,143 @@
+import ./helpers { kerning_of }
+
+fn shown(term: Term) -> Text {
+  match term {
+    :glyph(glyph) => glyph
+    :class(class) => "@{class}"
+  }
+}
+
+fn entries_for(lines: [Str]) -> List<Text> {
+  entries = condense(kerning_of(lines)).entries
+  entries.map((rule, spacing) => "{shown(rule.left)} {shown(rule.right)} {spacing}").sorted()
+}
+
+test "accented cousins share a class on each side" {
+  expect entries_for(["Aacute A Agrave / W V / -80", "V W / A Aacute Agrave / -75"])
+    == ["@A @V -80", "@V @A -75"]
+}
+
+test "a pair that was never kerned gets an exception of zero" {
+  expect entries_for(["A Aacute Agrave / V W / -80", "Agrave / W / 0"])
+    == ["@A @V -80", "Agrave W 0"]
+}
+
+test "a glyph that differs against a whole class takes one exception" {
+  expect entries_for([
+    "T Tbar Tcaron / a aacute adieresis / -90",
+    "T Tbar Tcaron / adieresis / -40",
+    "F P V Y / a aacute adieresis / -20",
+  ]) == ["@F @a -20", "@T @a -90", "@T adieresis -40"]
+}
+
+test "two families that agree on most glyphs, but not on most classes, stay apart" {
+  expect entries_for(["a b c d e f g / a b c d e f g / 1", "a f / e f g / 2"])
+    == ["@a @a 1", "@a @e 2", "@b @a 1", "@b @e 1"]
+}
+
+test "no class is formed where none would help" {
+  expect entries_for(["A / V / -80", "T / o / -80", "H / H / 0"]) == ["A V -80", "T o -80"]
+  expect entries_for([]).is_empty()
+}
+
+// A made-up font, whose glyphs each follow one of three patterns, apart from some stray pairs.
+const glyph_count = 7
+
+type Number = Int where 0 <= it < glyph_count
+type Pattern = Int where 0 <= it < 3
+type Units = Int where -1 <= it <= 2
+
+data Sample {
+  left_patterns: [Pattern; glyph_count],
+  right_patterns: [Pattern; glyph_count],
+  amounts: [Units; 9],
+  strays: List<(Number, Number, Units)>,
+}
+
+fn pair_at(left: Int, right: Int) -> Pair { Pair { left: "g{left}", right: "g{right}" } }
+
+fn Sample.kerning(self) -> Kerning {
+  var pairs = Map<Pair, Spacing>()
+  for left, row in @left_patterns {
+    for right, column in @right_patterns {
+      units = @amounts[row * 3 + column]
+      if units != 0 { pairs[pair_at(left, right)] = :whole(units) }
+    }
+  }
+
+  for (left, right, units) in @strays { pairs[pair_at(left, right)] = :whole(units) }
+  Kerning { pairs }
+}
+
+test "the table is as long as the search measured, and no longer than the pairs" (sample: Sample) {
+  kerning = sample.kerning()
+  grid = Grid.of(kerning)
+  expect condense(kerning).entries.size == grid.length(best_grouping(grid)) <= kerning.pairs.size
+}
+
+test "the order of the pairs makes no difference" (sample: Sample) {
+  kerning = sample.kerning()
+  backward = Kerning { pairs: Map.of_pairs(kerning.pairs.into_list().reversed()) }
+  expect condense(backward).entries == condense(kerning).entries
+  expect condense(backward).left.members == condense(kerning).left.members
+  expect condense(backward).right.members == condense(kerning).right.members
+}
+
+test "a left glyph's exception never crosses a right glyph's" (sample: Sample) {
+  built = condense(sample.kerning())
+  for left, left_class in built.left.class_of {
+    for right, right_class in built.right.class_of {
+      expect not built.entries.has(Rule { left: :glyph(left), right: :class(right_class) })
+        or not built.entries.has(Rule { left: :class(left_class), right: :glyph(right) })
+    }
+  }
+}
+
+// Tries every way to write the pairs of a glyph that has no class, given the other side's classes.
+fn fewest_entries_alone(others: Classes, spacing_with: fn(Str) -> Spacing) -> Int {
+  var total = 0
+  for number in 0..glyph_count {
+    other = "g{number}"
+    if not others.class_of.has(other) and spacing_with(other) != unkerned { total += 1 }
+  }
+
+  for _, glyphs in others.members {
+    var fewest = glyphs.count(other => spacing_with(other) != unkerned)
+    for units in -1..=2 {
+      fewest = min(fewest, 1 + glyphs.count(other => spacing_with(other) != :whole(units)))
+    }
+
+    total += fewest
+  }
+
+  total
+}
+
+fn belongs(term: Term, class: ClassName, glyphs: [Text]) -> Bool {
+  term == :class(class) or (term is :glyph(glyph) and glyphs.has(glyph))
+}
+
+test "without any one class, even the best table is longer" (sample: Sample) {
+  kerning = sample.kerning()
+  built = condense(kerning)
+  for class, glyphs in built.left.members {
+    expect built.entries.count((rule, _) => belongs(rule.left, class, glyphs))
+      < glyphs.sum(left => fewest_entries_alone(built.right, right => kerning.spacing(Pair {
+        left,
+        right,
+      })))
+  }
+
+  for class, glyphs in built.right.members {
+    expect built.entries.count((rule, _) => belongs(rule.right, class, glyphs))
+      < glyphs.sum(right => fewest_entries_alone(built.left, left => kerning.spacing(Pair {
+        left,
+        right,
+      })))
+  }
+}
+
+test "kerning that follows patterns takes no more entries than the patterns" (sample: Sample) {
+  tidy = Sample { ..sample, strays: [] }
+  expect condense(tidy.kerning()).entries.size <= sample.amounts.count(units => units != 0)
+}
