@@ -1,4 +1,4 @@
-import ./helpers { kerning_of }
+import ./helpers { Sample, glyph_count, kerning_of }
 
 fn shown(term: Term) -> Text {
   match term {
@@ -38,35 +38,6 @@ test "two families that agree on most glyphs, but not on most classes, stay apar
 test "no class is formed where none would help" {
   expect entries_for(["A / V / -80", "T / o / -80", "H / H / 0"]) == ["A V -80", "T o -80"]
   expect entries_for([]).is_empty()
-}
-
-// A made-up font, whose glyphs each follow one of three patterns, apart from some stray pairs.
-const glyph_count = 7
-
-type Number = Int where 0 <= it < glyph_count
-type Pattern = Int where 0 <= it < 3
-type Units = Int where -1 <= it <= 2
-
-data Sample {
-  left_patterns: [Pattern; glyph_count],
-  right_patterns: [Pattern; glyph_count],
-  amounts: [Units; 9],
-  strays: List<(Number, Number, Units)>,
-}
-
-fn pair_at(left: Int, right: Int) -> Pair { Pair { left: "g{left}", right: "g{right}" } }
-
-fn Sample.kerning(self) -> Kerning {
-  var pairs = Map<Pair, Spacing>()
-  for left, row in @left_patterns {
-    for right, column in @right_patterns {
-      units = @amounts[row * 3 + column]
-      if units != 0 { pairs[pair_at(left, right)] = :whole(units) }
-    }
-  }
-
-  for (left, right, units) in @strays { pairs[pair_at(left, right)] = :whole(units) }
-  Kerning { pairs }
 }
 
 test "the table is as long as the search measured, and no longer than the pairs" (sample: Sample) {

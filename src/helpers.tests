@@ -21,3 +21,32 @@ pub fn kerning_of(lines: [Str]) -> Kerning {
 
   Kerning { pairs }
 }
+
+// A made-up font, whose glyphs each follow one of three patterns, apart from some stray pairs.
+pub const glyph_count = 7
+
+pub type Number = Int where 0 <= it < glyph_count
+pub type Pattern = Int where 0 <= it < 3
+pub type Units = Int where -1 <= it <= 2
+
+pub data Sample {
+  left_patterns: [Pattern; glyph_count],
+  right_patterns: [Pattern; glyph_count],
+  amounts: [Units; 9],
+  strays: List<(Number, Number, Units)>,
+}
+
+pub fn pair_at(left: Int, right: Int) -> Pair { Pair { left: "g{left}", right: "g{right}" } }
+
+pub fn Sample.kerning(self) -> Kerning {
+  var pairs = Map<Pair, Spacing>()
+  for left, row in @left_patterns {
+    for right, column in @right_patterns {
+      units = @amounts[row * 3 + column]
+      if units != 0 { pairs[pair_at(left, right)] = :whole(units) }
+    }
+  }
+
+  for (left, right, units) in @strays { pairs[pair_at(left, right)] = :whole(units) }
+  Kerning { pairs }
+}

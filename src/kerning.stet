@@ -16,6 +16,14 @@ pub fn Spacing.of_float(number: F64) -> Spacing? {
   :real(number.bits())
 }
 
+// This rounds a whole number beyond 2^53, so it's for hints and not for the table.
+pub fn Spacing.to_float(self) -> F64 {
+  match self {
+    :whole(units) => F64(units)
+    :real(bits) => F64.from_bits(bits)
+  }
+}
+
 pub Spacing is Shown {
   fn text(self) -> Text {
     match self {
