@@ -16,8 +16,30 @@ pub data Entry { key: Value, value: Value }
 // Each `name` is a path inside the folder.
 pub port Plists {
   // Reads two levels of arrays and dictionaries. A deeper one comes back as `other`.
-  read(folder: grants.Readable, name: Str) readonly -> Value fails glue.LibraryError
+  read(folder: grants.Readable, name: Str) readonly within forever
+    -> ok(Value) | failed(glue.LibraryError)
 
   // Writes a new file, as XML. It fails if the name is taken.
-  write(folder: grants.Writable, name: Str, value: Value) fails glue.LibraryError
+  write(folder: grants.Writable, name: Str, value: Value) within forever
+    -> ok | failed(glue.LibraryError)
+}
+
+pub data FileError { name: Text, message: Text }
+
+const no_answer = "Python didn't answer"
+
+pub fn read(folder: grants.Readable, name: Str) -> Value {
+  match Plists.read(folder, name) {
+    :ok(value) => value
+    :failed(error) => fail FileError { name, message: error.message }
+    :timed_out | :canceled | :malformed => fail FileError { name, message: no_answer }
+  }
+}
+
+pub fn write(folder: grants.Writable, name: Str, value: Value) {
+  match Plists.write(folder, name, value) {
+    :ok => {}
+    :failed(error) => fail FileError { name, message: error.message }
+    :timed_out | :canceled | :malformed => fail FileError { name, message: no_answer }
+  }
 }

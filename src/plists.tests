@@ -1,6 +1,6 @@
 // These tests call the real plistlib.
 
-fn read_sample(name: Str) -> Value { Plists.read(grants.readable("testdata/plists"), name) }
+fn read_sample(name: Str) -> Value { read(grants.readable("testdata/plists"), name) }
 
 test "what's written reads back the same, and is never replaced" {
   folder = grants.writable("scratch")
@@ -13,9 +13,9 @@ test "what's written reads back the same, and is never replaced" {
     Entry { key: :text("A"), value: :array([:text(" a ")]) },
   ])
 
-  Plists.write(folder, "out.plist", value)
-  expect Plists.write(folder, "out.plist", :array([])) fails glue.LibraryError { .. }
-  expect Plists.read(folder.readable, "out.plist") == value
+  write(folder, "out.plist", value)
+  expect write(folder, "out.plist", :array([])) fails FileError { .. }
+  expect read(folder.readable, "out.plist") == value
 }
 
 test "a value that kerning has no use for is described" {
@@ -37,6 +37,6 @@ test "nothing that's repeated is silently dropped" {
 }
 
 test "a damaged or missing file is a failure" {
-  expect read_sample("cut_short.plist") fails glue.LibraryError { .. }
-  expect read_sample("absent.plist") fails glue.LibraryError { .. }
+  expect read_sample("cut_short.plist") fails FileError { .. }
+  expect read_sample("absent.plist") fails FileError { .. }
 }

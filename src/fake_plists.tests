@@ -1,0 +1,37 @@
+// Stands in for Python, which can't see a simulated disk. It keeps values in Stet's own encoding.
+import bytes { Bytes }
+import glue
+import grants
+import ./plists { Plists, Value }
+
+data Stored { value: Value }
+
+Stored is Bytes
+
+pub fn encoded(value: Value) -> List<u8> {
+  var contents = List<u8>()
+  bytes.encode_deep_to(Stored { value }, edit contents) catch _ {
+    panic("tests use shallow values")
+  }
+
+  contents
+}
+
+pub fn decoded(contents: [u8]) -> Value? { bytes.try_decode<Stored>(contents)?.value }
+
+pub data FakePlists {}
+
+pub FakePlists is Plists {
+  fn read(self, folder: grants.Readable, name: Str) -> Plists.read {
+    contents = folder.read(name) catch e { return :failed(glue.LibraryError { message: "{e}" }) }
+    :ok(decoded(contents) else return :failed(glue.LibraryError { message: "Invalid file" }))
+  }
+
+  fn write(self, folder: grants.Writable, name: Str, value: Value) -> Plists.write {
+    folder.save_new(name, encoded(value)) catch e {
+      return :failed(glue.LibraryError { message: "{e}" })
+    }
+
+    :ok
+  }
+}

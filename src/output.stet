@@ -1,0 +1,72 @@
+// Writes a class table as the groups.plist and kerning.plist of a UFO 3 font.
+import grants
+import io
+import ./class_table { ClassTable, Term }
+import ./classes { Classes }
+import ./input { left_prefix, right_prefix }
+import ./kerning { Spacing }
+import ./plists { Entry, Value }
+
+// What plistlib wrote isn't what it was given.
+pub data Garbled { path: Text }
+
+// Makes the new folder `name` inside `folder`, which `sandbox` grants to Python. One file is no use
+// without the other, so both are written in a draft folder, which is renamed when they're ready.
+pub fn save(folder: Path, sandbox: grants.Writable, name: Str, condensed: ClassTable) {
+  draft = ".draft-{Random.below(1 << 62).hex(16)}"
+  io.make_folders("{folder}/{draft}")
+
+  {
+    write_and_check(sandbox, "{draft}/groups.plist", groups_value(condensed))
+    write_and_check(sandbox, "{draft}/kerning.plist", kerning_value(condensed))
+    io.sync_tree("{folder}/{draft}")
+    io.rename_new("{folder}/{draft}", "{folder}/{name}")
+  } catch failure {
+    io.remove_tree("{folder}/{draft}") catch e { Log.line("a draft was left behind: {e}") }
+    fail failure
+  }
+}
+
+fn write_and_check(sandbox: grants.Writable, path: Str, value: Value) {
+  plists.write(sandbox, path, value)
+  if plists.read(sandbox.readable, path) != value { fail Garbled { path } }
+}
+
+fn groups_value(condensed: ClassTable) -> Value {
+  sorted_dict(groups_of(condensed.left, left_prefix) + groups_of(condensed.right, right_prefix))
+}
+
+fn groups_of(classes: Classes, prefix: Str) -> List<(Text, Value)> {
+  classes.members.map((class, glyphs) => {
+    (key_for(:class(class), prefix), Value.array(glyphs.map(glyph => Value.text(glyph))))
+  })
+}
+
+fn kerning_value(condensed: ClassTable) -> Value {
+  var rows = Map<Text, List<(Text, Value)>>()
+  for rule, spacing in condensed.entries {
+    edit row = rows.get_or_insert(key_for(rule.left, left_prefix), [])
+    row.push((key_for(rule.right, right_prefix), number_for(spacing)))
+  }
+
+  sorted_dict(rows.map((left, row) => (left, sorted_dict(row))))
+}
+
+fn key_for(term: Term, prefix: Str) -> Text {
+  match term {
+    :glyph(glyph) => glyph
+    :class(class) => "{prefix}{class}"
+  }
+}
+
+fn number_for(spacing: Spacing) -> Value {
+  match spacing {
+    :whole(units) => :integer(units)
+    :real(bits) => :real(F64.from_bits(bits))
+  }
+}
+
+fn sorted_dict(take entries: List<(Text, Value)>) -> Value {
+  entries.sort_by(entry => entry.0[..])
+  :dict(entries.map(((key, value)) => Entry { key: :text(key), value }))
+}
