@@ -10,15 +10,15 @@ import ./plists { Entry, Value }
 // What plistlib wrote isn't what it was given.
 pub data Garbled { path: Text }
 
-// Makes the new folder `name` inside `folder`, which `sandbox` grants to Python. One file is no use
-// without the other, so both are written in a draft folder, which is renamed when they're ready.
-pub fn save(folder: Path, sandbox: grants.Writable, name: Str, condensed: ClassTable) {
+// Makes the new folder `name` inside `folder`. One file is no use without the other, so both are
+// written in a draft folder, which is renamed when they're ready.
+pub fn save(folder: Path, name: Str, condensed: ClassTable) {
   draft = ".draft-{Random.below(1 << 62).hex(16)}"
   io.make_folders("{folder}/{draft}")
 
   {
-    write_and_check(sandbox, "{draft}/groups.plist", groups_value(condensed))
-    write_and_check(sandbox, "{draft}/kerning.plist", kerning_value(condensed))
+    write_and_check(folder, "{draft}/groups.plist", groups_value(condensed))
+    write_and_check(folder, "{draft}/kerning.plist", kerning_value(condensed))
     io.sync_tree("{folder}/{draft}")
     io.rename_new("{folder}/{draft}", "{folder}/{name}")
   } catch failure {
@@ -27,9 +27,9 @@ pub fn save(folder: Path, sandbox: grants.Writable, name: Str, condensed: ClassT
   }
 }
 
-fn write_and_check(sandbox: grants.Writable, path: Str, value: Value) {
-  plists.write(sandbox, path, value)
-  if plists.read(sandbox.readable, path) != value { fail Garbled { path } }
+fn write_and_check(folder: Path, path: Str, value: Value) {
+  plists.write(grants.writable(folder, new_files: :default), path, value)
+  if plists.read(grants.readable(folder), path) != value { fail Garbled { path } }
 }
 
 fn groups_value(condensed: ClassTable) -> Value {

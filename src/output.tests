@@ -9,7 +9,7 @@ with Fs, Disk, FileInfo, FileControl = FakeDisk.new(), Plists = FakePlists {}
 fn save_sample() {
   io.make_folders("font")
   condensed = condense(kerning_of(["A Aacute / V W / -80", "T / o / -60"]))
-  save("font", grants.writable("font"), "out", condensed)
+  save("font", "out", condensed)
 }
 
 test "the classes and their kerning are saved in a new folder" {

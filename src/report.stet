@@ -1,0 +1,44 @@
+// Words what the command found.
+import ./class_table { ClassTable, Term }
+import ./classes { Classes }
+import ./font { MissingGlyphs }
+import ./kerning { Kerning }
+import ./slips { Slip }
+
+pub fn summary(kerning: Kerning, condensed: ClassTable) -> List<Text> {
+  exception_count = condensed.entries.count((rule, _) => {
+    is_singled_out(rule.left, condensed.left) or is_singled_out(rule.right, condensed.right)
+  })
+
+  exceptions = exception_count.with_noun("exception", "exceptions")
+
+  [
+    "Pairs read:     {kerning.pairs.size}",
+    "Entries:        {condensed.entries.size}, including {exceptions}",
+    "Left classes:   {condensed.left.members.size}",
+    "Right classes:  {condensed.right.members.size}",
+  ]
+}
+
+// An entry is an exception if it names a glyph that has a class.
+fn is_singled_out(term: Term, classes: Classes) -> Bool {
+  term is :glyph(glyph) and classes.class_of.has(glyph)
+}
+
+pub fn slip_lines(found: [Slip]) -> List<Text> {
+  var lines: List<Text> = ["Possible slips: {found.size}"]
+  for slip in found {
+    evidence = "{slip.agreeing} of {slip.neighbors} similar pairs are {slip.usual}"
+    lines.push(
+      "  {slip.pair.left} {slip.pair.right} is {slip.spacing}, but {evidence} ({slip.cause.hint})"
+    )
+  }
+
+  lines
+}
+
+pub fn missing_lines(missing: MissingGlyphs) -> List<Text> {
+  missing.pair_counts.map((glyph, count) => {
+    "{glyph} isn't in the glyph list ({count.with_noun("pair", "pairs")})"
+  })
+}
