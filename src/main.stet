@@ -8,11 +8,21 @@ import system
 import ./condense { condense }
 import ./font
 import ./input
-import ./kerning { Kerning }
+import ./kerning { Kerning, Pair }
 import ./output
 import ./plists
 import ./report
 import ./slips
+
+// A table is saved only for kerning whose glyphs were all found, and it spaces every pair as that
+// kerning does. Nothing is written in any other way.
+claim before output.save(_, _, condensed) {
+  any font.confirm_glyphs(file, _) returned _ {
+    every pair: Pair { condensed.spacing(pair) == file.kerning.spacing(pair) }
+  }
+}
+
+claim never uses files except [plists.Plists.read, output.save]
 
 // Condenses the kerning in FOLDER into classes and exceptions, keeping every pair's spacing.
 data Options {
@@ -73,6 +83,8 @@ fn read_kerning(sandbox: grants.Readable, options: Options) -> Kerning {
 }
 
 fn run(options: Options) {
+  claim if options.dry_run { output.save never called }
+
   folder = options.folder.path()
   kerning = read_kerning(grants.readable(folder), options)
   condensed = condense(kerning)

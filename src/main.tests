@@ -1,8 +1,8 @@
 // These tests run main on a simulated machine, with a fake in place of Python.
-import server/scenarios { CommandResult, run_command }
+import server/scenarios { CommandResult, check_all_or_nothing, check_concurrent, run_command }
 import ./fake_plists { FakePlists, encoded }
 import ./helpers { dict, names }
-import ./plists { Plists }
+import ./plists { Plists, Value }
 
 fn main_without_python() -> u8 {
   with Plists = FakePlists {} { main() }
@@ -85,6 +85,15 @@ test "missing glyphs and faulty values are all reported, and nothing is written"
   })
 }
 
+test "a file that holds a single value is refused" with scenarios {
+  value = each(Value.text("A"), Value.integer(1), Value.real(0.5), Value.other("a date"))
+  with_font(() => {
+    scenarios.write_file("font/kerning.plist", encoded(value))
+    refused = run_command("--folder font")
+    expect refused.exit_code == 1 and refused.stderr.contains("top level: expected a dictionary")
+  })
+}
+
 test "a name that leaves the folder is refused" with scenarios {
   with_font(() => {
     refused = run_command(
@@ -97,4 +106,12 @@ test "a name that leaves the folder is refused" with scenarios {
     )
     expect refused.exit_code == 2 and refused.stderr.contains("must be a")
   })
+}
+
+test "whatever fails, both files are written or neither is" with scenarios {
+  with_font(() => check_all_or_nothing("--folder font"))
+}
+
+test "two runs at once act as if one ran after the other" with scenarios {
+  with_font(() => check_concurrent("--folder font", each("--folder font", "--folder font --out b")))
 }
