@@ -1,0 +1,70 @@
+#!/usr/bin/env python3
+"""Condenses the sample font and some awkward ones, and checks what's written."""
+import os
+import plistlib
+from pathlib import Path
+
+from checks import SLIPS, check_output, make_font, run, save
+
+glyphs, pairs = make_font()
+
+
+def test_sample_font():
+    save("sample", glyphs, pairs)
+    before = Path("sample/kerning.plist").read_bytes()
+    report = run("sample").stdout
+    assert check_output("sample", glyphs, pairs) == 352
+    assert {tuple(line.split()[:2]) for line in report.splitlines() if line.startswith("  ")} == set(SLIPS)
+    assert "already exists" in run("sample", exit_code=2).stderr
+    assert Path("sample/kerning.plist").read_bytes() == before
+    assert sorted(os.listdir("sample")) == ["classes", "glyphs.plist", "kerning.plist"]
+
+
+def test_awkward_names_and_numbers():
+    names = ["é", "𝔸", " a ", "<&>", "@A", "A", "public.kern1"]
+    numbers = [0.1, -80.0, 5e-324, 1e300, 2**53 + 1, -(2**63), 2.0**63]
+    awkward = {(left, right): number for left in names[:4] for right, number in zip(names, numbers)}
+    for fmt in plistlib.FMT_XML, plistlib.FMT_BINARY:
+        save(fmt.name, names, awkward, fmt)
+        run(fmt.name)
+        assert check_output(fmt.name, names, awkward) == len(numbers)
+
+
+def test_no_kerning():
+    save("empty", ["A"], {})
+    run("empty")
+    assert check_output("empty", ["A"], {}) == 0
+
+
+def test_glyph_list_of_a_ufo():
+    save("font.ufo", [], pairs)
+    os.mkdir("font.ufo/glyphs")
+    Path("font.ufo/glyphs/contents.plist").write_bytes(plistlib.dumps({name: f"{name}.glif" for name in glyphs}))
+    run("font.ufo", "--glyphs", "glyphs/contents.plist")
+    check_output("font.ufo", glyphs, pairs)
+
+
+def test_missing_glyph():
+    save("missing", glyphs, {**pairs, ("A", "Vee"): -80})
+    assert run("missing", exit_code=1).stderr == "kernclass: kerning.plist: Vee isn't in the glyph list (1 pair)\n"
+    assert sorted(os.listdir("missing")) == ["glyphs.plist", "kerning.plist"]
+
+
+def test_file_that_contains_itself():
+    save("cycle", ["A"], {})
+    cycle = {}
+    cycle["A"] = cycle
+    Path("cycle/kerning.plist").write_bytes(plistlib.dumps(cycle, fmt=plistlib.FMT_BINARY))
+    assert "A A: expected a number, but found a dictionary" in run("cycle", exit_code=1).stderr
+
+
+def test_python_cannot_leave_the_folder():
+    save("outside", ["A"], {})
+    save("inside", ["A"], {})
+    os.symlink("../outside/kerning.plist", "inside/link.plist")
+    assert "Permission denied" in run("inside", "--kerning", "link.plist", exit_code=2).stderr
+
+
+for name, test in list(globals().items()):
+    if name.startswith("test_"):
+        test()
