@@ -15,3 +15,21 @@
 4. If my kerning names a glyph that I don't have, I'm told, and nothing is written.
 5. A likely slip is pointed out, and never corrected for me.
 6. My own files are never changed, and Python reaches nothing outside the folder I gave.
+
+## Other rules
+- A class is named after its glyph with the shortest name, and then the first in sorted order.
+- The order of the input files' entries makes no difference to the output.
+- A pair that's kerned by 0 is the same as one that isn't kerned, and -80.0 is written as -80. Other
+  fractions are kept exactly. NaN, infinities and integers beyond signed 64 bits are refused.
+- A key that's repeated in the kerning is refused, since one of its values would be lost. A name
+  that's repeated in the glyph list is harmless, and allowed.
+- A glyph name is compared exactly. It can't be empty, hold a control character, or begin with
+  `public.kern1.` or `public.kern2.`.
+- A missing glyph is reported even if its pairs are all 0, or it's listed with none.
+- An exception for a glyph against a class never crosses one for a class against a glyph, so the
+  spacing doesn't depend on which of those a font tool prefers.
+- A pair's similar pairs are those made by swapping one of its glyphs for another of the same class.
+  A possible slip is an exception for one pair whose spacing none of them shares, while more than
+  half of them, and at least two, agree on another. Slips don't change the exit code.
+- A run that's killed can leave a hidden `.draft-…` folder, which is safe to delete.
+- If `--folder` doesn't exist, the sandbox creates it, empty, and the run then fails to find its files.

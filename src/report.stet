@@ -13,10 +13,10 @@ pub fn summary(kerning: Kerning, condensed: ClassTable) -> List<Text> {
   exceptions = exception_count.with_noun("exception", "exceptions")
 
   [
-    "Pairs read:     {kerning.pairs.size}",
-    "Entries:        {condensed.entries.size}, including {exceptions}",
-    "Left classes:   {condensed.left.members.size}",
-    "Right classes:  {condensed.right.members.size}",
+    "Pairs read:     {kerning.pairs.size.with_commas()}",
+    "Entries:        {condensed.entries.size.with_commas()}, including {exceptions}",
+    "Left classes:   {condensed.left.members.size.with_commas()}",
+    "Right classes:  {condensed.right.members.size.with_commas()}",
   ]
 }
 
@@ -26,7 +26,7 @@ fn is_singled_out(term: Term, classes: Classes) -> Bool {
 }
 
 pub fn slip_lines(found: [Slip]) -> List<Text> {
-  var lines: List<Text> = ["Possible slips: {found.size}"]
+  var lines: List<Text> = ["Possible slips: {found.size.with_commas()}"]
   for slip in found {
     evidence = "{slip.agreeing} of {slip.neighbors} similar pairs are {slip.usual}"
     lines.push(
