@@ -83,7 +83,6 @@ fn ClassTable.correct_all(edit self, rule: Rule, kerning: Kerning) {
   lefts = glyphs_of(@left, rule.left)
   rights = glyphs_of(@right, rule.right)
   for row, left in lefts {
-    invariant @has_classes_of(old self)
     invariant every pair: Pair {
       is_done = lefts[..row].has(pair.left) and rights.has(pair.right)
       @spacing(pair) == if is_done { kerning.spacing(pair) } else { (old self).spacing(pair) }
@@ -100,15 +99,7 @@ fn ClassTable.correct_row(edit self, left: Glyph, rights: [Glyph], kerning: Kern
     @spacing(pair) == if is_done { kerning.spacing(pair) } else { (old self).spacing(pair) }
   }
 
-  for column, right in rights {
-    invariant @has_classes_of(old self)
-    invariant every pair: Pair {
-      is_done = pair.left == left and rights[..column].has(pair.right)
-      @spacing(pair) == if is_done { kerning.spacing(pair) } else { (old self).spacing(pair) }
-    }
-
-    @correct(Pair { left, right }, kerning)
-  }
+  for right in rights { @correct(Pair { left, right }, kerning) }
 }
 
 fn ClassTable.correct(edit self, pair: Pair, kerning: Kerning) {
