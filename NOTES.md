@@ -7,6 +7,9 @@
   lose the designer's work, and keeping it would write a broken table.
 - **Which property lists?** Those of the UFO 3 font format, which font editors read and write.
   Kerning that already uses classes is refused, since the spec speaks only of separate pairs.
+- **Must Python itself put the files on disk?** It doesn't. plistlib writes each file's contents, and
+  Stet saves them. The sandbox can't let Python write in only a part of the folder, so otherwise it
+  could overwrite the designer's own files.
 
 ## Rules that must always hold
 1. Every pair has exactly the spacing it had before, including the pairs I never kerned.

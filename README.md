@@ -27,8 +27,8 @@ Slips are kept as they are. To mend one, change your own kerning and run it agai
 
 ## Files and options
 
-Python's plistlib reads and writes the files, in a sandbox whose only folder of yours is `--folder`.
-It reads XML or binary property lists.
+Python's plistlib reads the files, as XML or binary property lists, and writes the contents of the
+new ones for Stet to save. It runs in a sandbox that can read `--folder`, and can't change any file.
 
 | Option | Default | What it names, inside the folder |
 |-|-|-|

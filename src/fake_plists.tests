@@ -27,11 +27,5 @@ pub FakePlists is Plists {
     :ok(decoded(contents) else return :failed(glue.LibraryError { message: "Invalid file" }))
   }
 
-  fn write(self, folder: grants.Writable, name: Str, value: Value) -> Plists.write {
-    folder.save_new(name, encoded(value)) catch e {
-      return :failed(glue.LibraryError { message: "{e}" })
-    }
-
-    :ok
-  }
+  fn to_xml(self, value: Value) -> Plists.to_xml { :ok(encoded(value)) }
 }

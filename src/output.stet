@@ -8,7 +8,7 @@ import ./kerning { Spacing }
 import ./plists { Entry, Value }
 
 // What plistlib wrote isn't what it was given.
-pub data Garbled { path: Text }
+pub data Garbled { name: Text }
 
 // Makes the new folder `name` inside `folder`. One file is no use without the other, so both are
 // written in a draft folder, which is renamed when they're ready.
@@ -17,9 +17,8 @@ pub fn save(folder: Path, name: Str, condensed: ClassTable) {
   io.make_folders("{folder}/{draft}")
 
   {
-    write_and_check(folder, "{draft}/groups.plist", groups_value(condensed))
-    write_and_check(folder, "{draft}/kerning.plist", kerning_value(condensed))
-    io.sync_tree("{folder}/{draft}")
+    write_and_check(folder, draft, "groups.plist", groups_value(condensed))
+    write_and_check(folder, draft, "kerning.plist", kerning_value(condensed))
     io.rename_new("{folder}/{draft}", "{folder}/{name}")
   } catch failure {
     io.remove_tree("{folder}/{draft}") catch e { Log.line("a draft was left behind: {e}") }
@@ -27,9 +26,9 @@ pub fn save(folder: Path, name: Str, condensed: ClassTable) {
   }
 }
 
-fn write_and_check(folder: Path, path: Str, value: Value) {
-  plists.write(grants.writable(folder, new_files: :default), path, value)
-  if plists.read(grants.readable(folder), path) != value { fail Garbled { path } }
+fn write_and_check(folder: Path, draft: Str, name: Str, value: Value) {
+  io.save_new("{folder}/{draft}/{name}", plists.to_xml(name, value))
+  if plists.read(grants.readable(folder), "{draft}/{name}") != value { fail Garbled { name } }
 }
 
 fn groups_value(condensed: ClassTable) -> Value {

@@ -32,9 +32,8 @@ def read(folder, name):
     return to_value(root, levels=2)
 
 
-def write(folder, name, value):
-    with open(os.path.join(folder, name), "xb") as file:
-        plistlib.dump(from_value(value), file, sort_keys=False)
+def to_xml(value):
+    return plistlib.dumps(from_value(value), sort_keys=False)
 
 
 def to_value(item, levels):

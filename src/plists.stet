@@ -1,5 +1,5 @@
 // Reads and writes property lists by Python's plistlib. plists.py answers the port, in a sandbox
-// that holds only the granted folder. It judges nothing: all checks of a value are made in Stet.
+// that can only read the granted folder. It judges nothing: all checks of a value are made in Stet.
 import glue
 import grants
 
@@ -13,15 +13,15 @@ pub type Value =
 
 pub data Entry { key: Value, value: Value }
 
-// Each `name` is a path inside the folder.
 pub port Plists {
-  // Reads two levels of arrays and dictionaries. A deeper one comes back as `other`.
+  // Reads two levels of arrays and dictionaries. A deeper one comes back as `other`. The name is a
+  // path inside the folder.
   read(folder: grants.Readable, name: Str) readonly within forever
     -> ok(Value) | failed(glue.LibraryError)
 
-  // Writes a new file, as XML. It fails if the name is taken.
-  write(folder: grants.Writable, name: Str, value: Value) within forever
-    -> ok | failed(glue.LibraryError)
+  // Returns the contents of an XML file, for the caller to save. A grant for writing would have to
+  // cover the whole folder, and so the designer's own files.
+  to_xml(value: Value) readonly within forever -> ok(List<u8>) | failed(glue.LibraryError)
 }
 
 pub data FileError { name: Text, message: Text }
@@ -36,9 +36,10 @@ pub fn read(folder: grants.Readable, name: Str) -> Value {
   }
 }
 
-pub fn write(folder: grants.Writable, name: Str, value: Value) {
-  match Plists.write(folder, name, value) {
-    :ok => {}
+// The name is only for a failure's message.
+pub fn to_xml(name: Str, value: Value) -> List<u8> {
+  match Plists.to_xml(value) {
+    :ok(contents) => contents
     :failed(error) => fail FileError { name, message: error.message }
     :timed_out | :canceled | :malformed => fail FileError { name, message: no_answer }
   }

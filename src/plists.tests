@@ -1,9 +1,10 @@
 // These tests call the real plistlib.
 
+const written: [u8] = embed "../testdata/plists/written.plist"
+
 fn read_sample(name: Str) -> Value { read(grants.readable("testdata/plists"), name) }
 
-test "what's written reads back the same, and is never replaced" {
-  folder = grants.writable("scratch")
+test "what's written reads back the same" {
   row = Value.dict([
     Entry { key: :text("V"), value: :integer(Int.min_value()) },
     Entry { key: :text("<é&>"), value: :real(-0.1) },
@@ -13,9 +14,8 @@ test "what's written reads back the same, and is never replaced" {
     Entry { key: :text("A"), value: :array([:text(" a ")]) },
   ])
 
-  write(folder, "out.plist", value)
-  expect write(folder, "out.plist", :array([])) fails FileError { .. }
-  expect read(folder.readable, "out.plist") == value
+  expect to_xml("written.plist", value) == written
+  expect read_sample("written.plist") == value
 }
 
 test "a value that kerning has no use for is described" {

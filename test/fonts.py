@@ -65,6 +65,13 @@ def test_python_cannot_leave_the_folder():
     assert "Permission denied" in run("inside", "--kerning", "link.plist", exit_code=2).stderr
 
 
+def test_written_files_have_the_usual_modes():
+    save("modes", glyphs, pairs)
+    run("modes")
+    assert os.stat("modes/classes").st_mode == os.stat("modes").st_mode
+    assert os.stat("modes/classes/kerning.plist").st_mode == os.stat("modes/kerning.plist").st_mode
+
+
 for name, test in list(globals().items()):
     if name.startswith("test_"):
         test()
