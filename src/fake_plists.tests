@@ -2,6 +2,7 @@
 import bytes { Bytes }
 import glue
 import grants
+import sim
 import ./plists { Plists, Value }
 
 data Stored { value: Value }
@@ -27,5 +28,8 @@ pub FakePlists is Plists {
     :ok(decoded(contents) else return :failed(glue.LibraryError { message: "Invalid file" }))
   }
 
-  fn to_xml(self, value: Value) -> Plists.to_xml { :ok(encoded(value)) }
+  fn to_xml(self, value: Value) -> Plists.to_xml {
+    if sim.should_fail("plistlib fails") { return :failed(glue.LibraryError { message: "failed" }) }
+    :ok(encoded(value))
+  }
 }

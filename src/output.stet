@@ -1,4 +1,5 @@
 // Writes a class table as the groups.plist and kerning.plist of a UFO 3 font.
+import file_details
 import grants
 import io
 import ./class_table { ClassTable, Term }
@@ -13,15 +14,28 @@ pub data Garbled { name: Text }
 // Makes the new folder `name` inside `folder`. One file is no use without the other, so both are
 // written in a draft folder, which is renamed when they're ready.
 pub fn save(folder: Path, name: Str, condensed: ClassTable) {
+  // Nothing that was there before is changed. The first three of these calls fail if their name is
+  // taken, and the only thing that's ever moved or removed is a folder that this call created.
+  claim never uses files except [
+    file_details.make_folder,
+    io.save_new,
+    io.rename_new,
+    io.remove_tree,
+    files.read,
+  ]
+  claim before io.rename_new(from, _, _) { file_details.make_folder(path: from) returned _ }
+  claim before io.remove_tree(removed, _) { file_details.make_folder(path: removed) returned _ }
+
   draft = ".draft-{Random.below(1 << 62).hex(16)}"
-  io.make_folders("{folder}/{draft}")
+  draft_path: Path = "{folder}/{draft}"
+  file_details.make_folder(draft_path, mode: 0o777)
 
   {
     write_and_check(folder, draft, "groups.plist", groups_value(condensed))
     write_and_check(folder, draft, "kerning.plist", kerning_value(condensed))
-    io.rename_new("{folder}/{draft}", "{folder}/{name}")
+    io.rename_new(draft_path, "{folder}/{name}")
   } catch failure {
-    io.remove_tree("{folder}/{draft}") catch e { Log.line("a draft was left behind: {e}") }
+    io.remove_tree(draft_path) catch e { Log.line("a draft was left behind: {e}") }
     fail failure
   }
 }

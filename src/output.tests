@@ -36,6 +36,14 @@ test "a folder that's already there is left alone" {
   expect io.list_names("font") == ["out"] and io.read_text("font/out/kerning.plist") == "mine"
 }
 
+test "a folder that has the draft's name isn't used or removed" {
+  mine = "font/.draft-0000000000000007"
+  Fs.files["{mine}/groups.plist"] = copy "mine".bytes
+  Random.below.answer_next(7)
+  expect save_sample() fails io.Error { reason: :exists, .. }
+  expect Fs.files["{mine}/groups.plist"] == "mine".bytes and not io.exists("font/out")
+}
+
 fn child(value: Value, key: Str) -> Value? {
   :dict(entries) = value else panic("a dictionary is written")
   entries.first_where(entry => entry.key == :text(key))?.value

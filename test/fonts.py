@@ -72,6 +72,28 @@ def test_written_files_have_the_usual_modes():
     assert os.stat("modes/classes/kerning.plist").st_mode == os.stat("modes/kerning.plist").st_mode
 
 
+def test_own_files_are_never_changed():
+    save("own", glyphs, pairs)
+    os.mkdir("own/empty")
+    os.symlink("empty", "own/link")
+    os.symlink("nowhere", "own/dangling")
+
+    def snapshot():
+        return {
+            path: (path.lstat().st_ino, path.lstat().st_ctime_ns, path.is_file() and path.read_bytes())
+            for path in Path("own").rglob("*")
+        }
+
+    before = snapshot()
+    run("own", "--dry-run")
+    for taken in "kerning.plist", "glyphs.plist", "empty", "link", "dangling":
+        assert "already exists" in run("own", "--out", taken, exit_code=2).stderr
+        assert snapshot() == before
+
+    run("own")
+    assert {path: state for path, state in snapshot().items() if "classes" not in path.parts} == before
+
+
 for name, test in list(globals().items()):
     if name.startswith("test_"):
         test()
