@@ -1,10 +1,6 @@
 // Checks the shape and values of what plistlib read, and turns it into glyphs and kerning.
-import ./kerning { Glyph, Kerning, Pair, Spacing }
+import ./kerning { Glyph, Kerning, Pair, Spacing, left_prefix, right_prefix }
 import ./plists { Entry, Value }
-
-// UFO 3 tells a class from a glyph by these prefixes, so no glyph's name may begin with one.
-pub const left_prefix = "public.kern1."
-pub const right_prefix = "public.kern2."
 
 // Everything that's wrong with one file.
 pub data Invalid { problems: List<Text> }

@@ -15,3 +15,15 @@ test "an infinity or NaN is no spacing" {
   expect Spacing.of_float(F64.infinity()) is none
   expect Spacing.of_float(F64.infinity() - F64.infinity()) is none
 }
+
+test "only a number that's exactly an Int becomes one" {
+  limit = 9223372036854775808.0
+  expect Spacing.of_float(-limit) == :whole(Int.min_value())
+  number = each(limit, -limit * 2.0, 0.5, -0.5, 5e-324, 4503599627370495.5)
+  expect Spacing.of_float(number) == :real(number.bits())
+}
+
+test "a class's key is no glyph's name" {
+  expect Glyph.of("public.kern1.A") is none and Glyph.of("public.kern2.") is none
+  expect Glyph.of("public.kern1") is not none
+}

@@ -4,8 +4,7 @@ import grants
 import io
 import ./class_table { ClassTable, Term }
 import ./classes { Classes }
-import ./input { left_prefix, right_prefix }
-import ./kerning { Spacing }
+import ./kerning { Spacing, left_prefix, right_prefix }
 import ./plists { Entry, Value }
 
 // What plistlib wrote isn't what it was given.
