@@ -4,7 +4,7 @@ import ./kerning { Glyph, Kerning }
 
 // Fails unless every glyph that the kerning file names is in the glyph list.
 pub fn confirm_glyphs(file: KerningFile, glyphs: Set<Glyph>) {
-  claim succeeds == every name: Glyph { glyphs.has(name) or not is_named(file, name) }
+  claim succeeds == every name: Glyph { glyphs.has(name) or not file.names(name) }
 
   missing = missing_glyphs(file, glyphs)
   if not missing.is_empty() { fail MissingGlyphs { pair_counts: missing } }
@@ -15,7 +15,7 @@ pub data MissingGlyphs { pair_counts: Map<Glyph, Int> }
 
 fn missing_glyphs(file: KerningFile, glyphs: Set<Glyph>) -> Map<Glyph, Int> {
   claim every name: Glyph {
-    result.has(name) == (is_named(file, name) and not glyphs.has(name))
+    result.has(name) == (file.names(name) and not glyphs.has(name))
   }
 
   var pair_counts = Map<Glyph, Int>()
@@ -29,9 +29,4 @@ fn missing_glyphs(file: KerningFile, glyphs: Set<Glyph>) -> Map<Glyph, Int> {
   }
 
   pair_counts
-}
-
-spec fn is_named(file: KerningFile, name: Glyph) -> Bool {
-  file.lefts.has(name)
-    or any pair, _ in file.kerning.pairs { pair.left == name or pair.right == name }
 }

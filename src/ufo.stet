@@ -1,0 +1,93 @@
+// What the property lists of a UFO 3 font mean. Only claims use these definitions, which share no
+// code with the program apart from Spacing.of_float, and that has a claim of its own.
+import ./kerning { Pair, Spacing }
+import ./plists { Entry, Value }
+
+pub spec fn entries(value: Value) -> [Entry] {
+  if value is :dict(listed) { listed } else { [] }
+}
+
+pub spec fn is_text(value: Value, text: Str) -> Bool { value is :text(held) and held == text }
+
+// Looks up a key in a dictionary. If it's repeated the last one wins, as it does in plistlib.
+pub spec fn lookup(listed: [Entry], key: Str) -> Value? {
+  claim (result is none) == every entry in listed { not is_text(entry.key, key) }
+  claim if result is some(found) {
+    any entry in listed { is_text(entry.key, key) and identical(entry.value, found) }
+  }
+
+  last = listed.last() else return none
+  if is_text(last.key, key) { last.value } else { lookup(listed[..listed.size - 1], key) }
+}
+
+pub spec fn number(value: Value) -> Spacing? {
+  match value {
+    :integer(units) => :whole(units)
+    :real(real) => Spacing.of_float(real)
+    else => none
+  }
+}
+
+pub spec fn number_in(cells: [Entry], right: Str) -> Spacing? {
+  found = lookup(cells, right) else return none
+  number(found)
+}
+
+// The number that a kerning file's rows have under these two keys.
+pub spec fn number_at(rows: [Entry], left: Str, right: Str) -> Spacing? {
+  row = lookup(rows, left) else return none
+  number_in(entries(row), right)
+}
+
+// Whether a kerning file uses this name, on either side.
+pub spec fn names(rows: [Entry], name: Str) -> Bool {
+  any row in rows {
+    is_text(row.key, name) or lookup(entries(row.value), name) is not none
+  }
+}
+
+// Whether a glyph list has this name. It's an array of names, or a dictionary with them as its
+// keys.
+pub spec fn has_glyph(glyph_list: Value, name: Str) -> Bool {
+  match glyph_list {
+    :array(items) => any item in items { is_text(item, name) }
+    :dict(listed) => any entry in listed { is_text(entry.key, name) }
+    else => false
+  }
+}
+
+pub spec fn is_glyph_name(name: Str) -> Bool {
+  not name.is_empty()
+    and not name.starts_with("public.kern1.")
+    and not name.starts_with("public.kern2.")
+    and every c in name.chars { Int(c) >= 0x20 and not (0x7f <= Int(c) <= 0x9f) }
+}
+
+pub spec fn is_name(value: Value) -> Bool { value is :text(name) and is_glyph_name(name) }
+
+pub spec fn is_glyph_list(value: Value) -> Bool {
+  match value {
+    :array(items) => every item in items { is_name(item) }
+    :dict(listed) => every entry in listed { is_name(entry.key) and entry.value is :text(_) }
+    else => false
+  }
+}
+
+// Kerning that has only separate pairs, each with one finite number.
+pub spec fn is_kerning(value: Value) -> Bool { value is :dict(rows) and are_rows(rows) }
+
+pub spec fn are_rows(rows: [Entry]) -> Bool {
+  every at, row in rows {
+    is_new_name(rows[..at], row.key) and row.value is :dict(cells) and are_cells(cells)
+  }
+}
+
+pub spec fn are_cells(cells: [Entry]) -> Bool {
+  every at, cell in cells {
+    is_new_name(cells[..at], cell.key) and number(cell.value) is not none
+  }
+}
+
+pub spec fn is_new_name(earlier: [Entry], key: Value) -> Bool {
+  key is :text(name) and is_glyph_name(name) and lookup(earlier, name) is none
+}
