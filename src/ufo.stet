@@ -39,6 +39,39 @@ pub spec fn number_at(rows: [Entry], left: Str, right: Str) -> Spacing? {
   number_in(entries(row), right)
 }
 
+// Whether this entry of groups.plist is a class on the prefix's side, and has the glyph.
+pub spec fn is_member(group: Entry, prefix: Str, glyph: Str) -> Bool {
+  group.key is :text(key)
+    and key.starts_with(prefix)
+    and group.value is :array(members)
+    and any member in members { is_text(member, glyph) }
+}
+
+// The key of the glyph's class, or its own name if it has none.
+pub spec fn class_key(groups: Value, prefix: Str, glyph: Str) -> Str {
+  group = entries(groups).first_where(each => is_member(each, prefix, glyph)) else return glyph
+  if group.key is :text(key) { key } else { glyph }
+}
+
+// A pair's spacing in a font that has these files. The most specific entry wins.
+pub spec fn spacing(groups: Value, kerning: Value, pair: Pair) -> Spacing {
+  rows = entries(kerning)
+  left_class = class_key(groups, "public.kern1.", pair.left)
+  right_class = class_key(groups, "public.kern2.", pair.right)
+
+  number_at(rows, pair.left, pair.right)
+    else number_at(rows, pair.left, right_class)
+    else number_at(rows, left_class, pair.right)
+    else number_at(rows, left_class, right_class)
+    else :whole(0)
+}
+
+pub spec fn has_one_class_at_most(groups: Value, prefix: Str, glyph: Str) -> Bool {
+  every group in entries(groups) {
+    if is_member(group, prefix, glyph) { is_text(group.key, class_key(groups, prefix, glyph)) }
+  }
+}
+
 // Whether a kerning file uses this name, on either side.
 pub spec fn names(rows: [Entry], name: Str) -> Bool {
   any row in rows {
