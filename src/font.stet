@@ -5,6 +5,11 @@ import ./kerning { Glyph, Kerning }
 // Fails unless every glyph that the kerning file names is in the glyph list.
 pub fn confirm_glyphs(file: KerningFile, glyphs: Set<Glyph>) {
   claim succeeds == every name: Glyph { glyphs.has(name) or not file.names(name) }
+  claim if fails MissingGlyphs(reported) {
+    every name: Glyph {
+      reported.pair_counts.has(name) == (file.names(name) and not glyphs.has(name))
+    }
+  }
 
   missing = missing_glyphs(file, glyphs)
   if not missing.is_empty() { fail MissingGlyphs { pair_counts: missing } }

@@ -13,15 +13,40 @@ import ./output
 import ./plists
 import ./report
 import ./slips
+import ./ufo
 
-// A table is saved only for kerning whose glyphs were all found, and it spaces every pair as that
-// kerning does. Nothing is written in any other way.
-claim before output.save(_, _, condensed) {
-  any font.confirm_glyphs(file, _) returned _ {
-    every pair: Pair { condensed.spacing(pair) == file.kerning.spacing(pair) }
+// Nothing is saved unless every glyph in the file that --kerning names is in the one that --glyphs
+// names.
+claim before output.save(_, _, _) {
+  any cli.read<Options>(_, _, _, _, _) returned options {
+    any plists.Plists.read(_, kerning_name) returned :ok(kerning) {
+      kerning_name == options.kerning
+        and any plists.Plists.read(_, glyphs_name) returned :ok(glyphs) {
+          glyphs_name == options.glyphs and ufo.has_every_glyph(glyphs, kerning)
+        }
+    }
   }
 }
 
+// The table that's saved spaces every pair as the file that --kerning names does.
+claim before output.save(_, _, condensed) {
+  any cli.read<Options>(_, _, _, _, _) returned options {
+    any plists.Plists.read(_, name) returned :ok(kerning) {
+      name == options.kerning
+        and ufo.is_kerning(kerning)
+        and every pair: Pair { condensed.spacing(pair) == ufo.flat_spacing(kerning, pair) }
+    }
+  }
+}
+
+// It's saved where the options say, and never in a dry run.
+claim before output.save(folder, name, _) {
+  any cli.read<Options>(_, _, _, _, _) returned options {
+    folder == options.folder.path() and name == options.out and not options.dry_run
+  }
+}
+
+// Nothing is written in any other way.
 claim never uses files except [plists.Plists.read, output.save]
 
 // Condenses the kerning in FOLDER into classes and exceptions, keeping every pair's spacing.
@@ -84,6 +109,7 @@ fn read_kerning(sandbox: grants.Readable, options: Options) -> Kerning {
 
 fn run(options: Options) {
   claim if options.dry_run { output.save never called }
+  claim if succeeds and not options.dry_run { output.save returned _ }
 
   folder = options.folder.path()
   kerning = read_kerning(grants.readable(folder), options)

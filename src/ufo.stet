@@ -39,6 +39,11 @@ pub spec fn number_at(rows: [Entry], left: Str, right: Str) -> Spacing? {
   number_in(entries(row), right)
 }
 
+// A pair's spacing in kerning that has no classes.
+pub spec fn flat_spacing(kerning: Value, pair: Pair) -> Spacing {
+  number_at(entries(kerning), pair.left, pair.right) else :whole(0)
+}
+
 // Whether this entry of groups.plist is a class on the prefix's side, and has the glyph.
 pub spec fn is_member(group: Entry, prefix: Str, glyph: Str) -> Bool {
   group.key is :text(key)
@@ -86,6 +91,12 @@ pub spec fn has_glyph(glyph_list: Value, name: Str) -> Bool {
     :array(items) => any item in items { is_text(item, name) }
     :dict(listed) => any entry in listed { is_text(entry.key, name) }
     else => false
+  }
+}
+
+pub spec fn has_every_glyph(glyph_list: Value, kerning: Value) -> Bool {
+  every name: Text {
+    if names(entries(kerning), name) { has_glyph(glyph_list, name) }
   }
 }
 
