@@ -5,7 +5,7 @@ import io
 import ./class_table { ClassTable, Rule, Term }
 import ./classes { Classes }
 import ./kerning { Glyph, Pair, Spacing, left_prefix, right_prefix }
-import ./plists { Entry, Value }
+import ./plists { Entry, Plists, Value }
 import ./ufo
 
 // What plistlib wrote isn't what it was given.
@@ -26,40 +26,95 @@ pub fn save(folder: Path, name: Str, condensed: ClassTable) {
   claim before io.rename_new(from, _, _) { file_details.make_folder(path: from) returned _ }
   claim before io.remove_tree(removed, _) { file_details.make_folder(path: removed) returned _ }
 
-  files = files_of(condensed)
+  claim if succeeds { io.rename_new(to: inside(folder, name)) returned _ }
+
+  // The draft gets its name only once its files have been found to have the table's spacing.
+  claim before io.rename_new(from, _, _) {
+    any fill_draft(_, filled, written) returned _ {
+      from == inside(folder, filled) and identical(written, condensed)
+    }
+  }
+
   draft = ".draft-{Random.below(1 << 62).hex(16)}"
-  draft_path: Path = "{folder}/{draft}"
+  draft_path = inside(folder, draft)
   file_details.make_folder(draft_path, mode: 0o777)
 
   {
-    write_and_check(folder, draft, "groups.plist", files.groups)
-    write_and_check(folder, draft, "kerning.plist", files.kerning)
-    io.rename_new(draft_path, "{folder}/{name}")
+    fill_draft(folder, draft, condensed)
+    io.rename_new(draft_path, inside(folder, name))
   } catch failure {
     io.remove_tree(draft_path) catch e { Log.line("a draft was left behind: {e}") }
     fail failure
   }
 }
 
-fn write_and_check(folder: Path, draft: Str, name: Str, value: Value) {
-  io.save_new("{folder}/{draft}/{name}", plists.to_xml(name, value))
-  if plists.read(grants.readable(folder), "{draft}/{name}") != value { fail Garbled { name } }
+fn inside(folder: Path, name: Str) -> Path { "{folder}/{name}" }
+
+fn fill_draft(folder: Path, draft: Str, condensed: ClassTable) {
+  // This is about what plistlib finds in the files, and not about what it was sent.
+  claim if succeeds {
+    any Plists.read(_, groups_name) returned :ok(groups) {
+      any Plists.read(_, kerning_name) returned :ok(kerning) {
+        groups_name == "{draft}/groups.plist"
+          and kerning_name == "{draft}/kerning.plist"
+          and stands_for(groups, kerning, condensed)
+      }
+    }
+  }
+
+  files = files_of(condensed)
+  groups = write_and_check(folder, draft, "groups.plist", files.groups)
+  kerning = write_and_check(folder, draft, "kerning.plist", files.kerning)
+  proof equal_files(files, groups, kerning, condensed)
 }
 
-pub data Files { groups: Value, kerning: Value }
+proof fn equal_files(files: Files, groups: Value, kerning: Value, condensed: ClassTable) {
+  require stands_for(files.groups, files.kerning, condensed)
+  require groups == files.groups and kerning == files.kerning
+  claim stands_for(groups, kerning, condensed)
 
-pub fn files_of(condensed: ClassTable) -> Files {
-  // A font tool that reads them finds the table's spacing for every pair.
-  claim every pair: Pair {
-    ufo.spacing(result.groups, result.kerning, pair) == condensed.spacing(pair)
+  prove every left: Text, right: Text {
+    ufo.number_at(ufo.entries(kerning), left, right)
+      == ufo.number_at(ufo.entries(files.kerning), left, right)
+  } by {
+    ufo.equal_kerning_is_alike(kerning, files.kerning, left, right)
   }
 
-  claim every glyph: Glyph {
-    ufo.has_one_class_at_most(result.groups, left_prefix, glyph)
-      and ufo.has_one_class_at_most(result.groups, right_prefix, glyph)
+  prove every prefix: Text, glyph: Text {
+    ufo.class_key(groups, prefix, glyph) == ufo.class_key(files.groups, prefix, glyph)
+      and ufo.has_one_class_at_most(groups, prefix, glyph)
+        == ufo.has_one_class_at_most(files.groups, prefix, glyph)
+  } by {
+    ufo.equal_groups_are_alike(groups, files.groups, prefix, glyph)
   }
+}
+
+// Returns what it read back.
+fn write_and_check(folder: Path, draft: Str, name: Str, value: Value) -> Value {
+  io.save_new("{folder}/{draft}/{name}", plists.to_xml(name, value))
+  found = plists.read(grants.readable(folder), "{draft}/{name}")
+  if found != value { fail Garbled { name } }
+  found
+}
+
+data Files { groups: Value, kerning: Value }
+
+fn files_of(condensed: ClassTable) -> Files {
+  claim stands_for(result.groups, result.kerning, condensed)
 
   Files { groups: groups_value(condensed), kerning: kerning_value(condensed) }
+}
+
+// A font tool that reads these files finds the table's spacing for every pair, and no glyph in two
+// classes on one side.
+spec fn stands_for(groups: Value, kerning: Value, condensed: ClassTable) -> Bool {
+  (every pair: Pair {
+    ufo.spacing(groups, kerning, pair) == condensed.spacing(pair)
+  })
+    and every glyph: Glyph {
+      ufo.has_one_class_at_most(groups, left_prefix, glyph)
+        and ufo.has_one_class_at_most(groups, right_prefix, glyph)
+    }
 }
 
 fn groups_value(condensed: ClassTable) -> Value {

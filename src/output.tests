@@ -29,6 +29,20 @@ test "a file that reads back differently is thrown away" {
   expect io.list_names("font").is_empty()
 }
 
+test "kerning that reads back with one other number is thrown away" {
+  Plists.read.answer_next(:ok(dict([
+    ("public.kern1.A", names("A Aacute")),
+    ("public.kern2.V", names("V W")),
+  ])))
+  Plists.read.answer_next(:ok(dict([
+    ("T", dict([("o", :integer(-60))])),
+    ("public.kern1.A", dict([("public.kern2.V", :integer(80))])),
+  ])))
+
+  expect save_sample() fails Garbled { name: "kerning.plist" }
+  expect io.list_names("font").is_empty()
+}
+
 test "a folder that's already there is left alone" {
   io.make_folders("font/out")
   io.save("font/out/kerning.plist", "mine")

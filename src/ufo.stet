@@ -135,3 +135,49 @@ pub spec fn are_cells(cells: [Entry]) -> Bool {
 pub spec fn is_new_name(earlier: [Entry], key: Value) -> Bool {
   key is :text(name) and is_glyph_name(name) and lookup(earlier, name) is none
 }
+
+// `==` doesn't tell 0.0 from -0.0, so it takes a proof that equal values mean the same.
+pub proof fn equal_kerning_is_alike(first: Value, second: Value, left: Str, right: Str) {
+  require first == second
+  claim number_at(entries(first), left, right) == number_at(entries(second), left, right)
+
+  equal_lookups(entries(first), entries(second), left)
+  if (lookup(entries(first), left), lookup(entries(second), left)) is (some(row), some(other_row)) {
+    equal_lookups(entries(row), entries(other_row), right)
+    if (lookup(entries(row), right), lookup(entries(other_row), right))
+        is (some(found), some(other)) {
+      equal_numbers(found, other)
+    }
+  }
+}
+
+proof fn equal_numbers(first: Value, second: Value) {
+  require first == second
+  claim number(first) == number(second)
+}
+
+proof fn equal_lookups(first: [Entry], second: [Entry], key: Str) {
+  require first == second
+  claim lookup(first, key) == lookup(second, key)
+
+  if first.size > 0 {
+    equal_lookups(first[..first.size - 1], second[..second.size - 1], key)
+  }
+}
+
+pub proof fn equal_groups_are_alike(first: Value, second: Value, prefix: Str, glyph: Str) {
+  require first == second
+  claim class_key(first, prefix, glyph) == class_key(second, prefix, glyph)
+  claim has_one_class_at_most(first, prefix, glyph) == has_one_class_at_most(second, prefix, glyph)
+
+  prove every at, group in entries(first) {
+    is_member(group, prefix, glyph) == is_member(entries(second)[at], prefix, glyph)
+  } by {
+    equal_members(group, entries(second)[at], prefix, glyph)
+  }
+}
+
+proof fn equal_members(first: Entry, second: Entry, prefix: Str, glyph: Str) {
+  require first == second
+  claim is_member(first, prefix, glyph) == is_member(second, prefix, glyph)
+}
