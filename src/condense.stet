@@ -6,18 +6,28 @@ import ./classes { ClassName, Classes }
 import ./grid { Grid, Grouping, Groups, Side }
 import ./kerning { Kerning, Pair, Spacing, unkerned }
 import ./likeness
+import ./savings { every_class_shortens }
 
 pub fn condense(kerning: Kerning) -> ClassTable {
   claim every pair: Pair { result.spacing(pair) == kerning.spacing(pair) }
 
+  // This holds because it's checked below. The search is only tested.
+  claim every_class_shortens(kerning, result)
+
   grid = Grid.of(kerning)
   grouping = best_grouping(grid)
-  ClassTable.of(
+  condensed = ClassTable.of(
     kerning,
     classes_of(grid.left, grouping.left),
     classes_of(grid.right, grouping.right),
     planned_entries(grid, grouping),
   )
+
+  if not every_class_shortens(kerning, condensed) {
+    panic("the search keeps only classes that shorten the table")
+  }
+
+  condensed
 }
 
 // Good groups on one side show the other side's likenesses more clearly, so this starts from the

@@ -1,4 +1,5 @@
-import ./helpers { Sample, glyph_count, kerning_of }
+import random
+import ./helpers { Sample, glyph_count, kerning_of, pair_at }
 
 fn shown(term: Term) -> Text {
   match term {
@@ -111,4 +112,22 @@ test "without any one class, even the best table is longer" (sample: Sample) {
 test "kerning that follows patterns takes no more entries than the patterns" (sample: Sample) {
   tidy = Sample { ..sample, strays: [] }
   expect condense(tidy.kerning()).entries.size <= sample.amounts.count(units => units != 0)
+}
+
+type Percent = Int where 0 <= it <= 100
+
+// Noise leaves many classes close to breaking even, where one that's broken up can tip another.
+test "every class of a larger and noisier font shortens its table" (seed: u64, noise: Percent) {
+  var rng = random.new(seed), pairs = Map<Pair, Spacing>()
+  families = List<Int>.filled_by(24, _ => rng.below(8))
+  amounts = List<Int>.filled_by(64, _ => max(rng.below(6) - 2, 0))
+  for left, row in families {
+    for right, column in families {
+      units = if rng.below(100) < noise { rng.below(3) } else { amounts[row * 8 + column] }
+      pairs[pair_at(left, right)] = :whole(units)
+    }
+  }
+
+  kerning = Kerning { pairs }
+  expect every_class_shortens(kerning, condense(kerning))
 }

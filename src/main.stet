@@ -12,6 +12,7 @@ import ./kerning { Kerning, Pair }
 import ./output
 import ./plists
 import ./report
+import ./savings { every_class_shortens }
 import ./slips
 import ./ufo
 
@@ -37,6 +38,11 @@ claim before output.save(_, _, condensed) {
         and every pair: Pair { condensed.spacing(pair) == ufo.flat_spacing(kerning, pair) }
     }
   }
+}
+
+// Each of its classes has passed the check that it shortens the table.
+claim before output.save(_, _, condensed) {
+  any input.kerning_file(_) returned file { every_class_shortens(file.kerning, condensed) }
 }
 
 // It's saved where the options say, and never in a dry run.
