@@ -28,6 +28,8 @@
   that's repeated in the glyph list is harmless, and allowed.
 - A glyph name is compared exactly. It can't be empty, hold a control character, or begin with
   `public.kern1.` or `public.kern2.`.
+- XML can't hold U+FFFE or U+FFFF. If a kerned glyph's name has one, the run exits with 3 and leaves
+  no output.
 - A missing glyph is reported even if its pairs are all 0, or it's listed with none.
 - An exception for a glyph against a class never crosses one for a class against a glyph, so the
   spacing doesn't depend on which of those a font tool prefers.

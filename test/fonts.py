@@ -2,6 +2,7 @@
 """Condenses the sample font and some awkward ones, and checks what's written."""
 import os
 import plistlib
+import random
 from pathlib import Path
 
 from checks import SLIPS, check_output, make_font, run, save
@@ -30,6 +31,28 @@ def test_awkward_names_and_numbers():
         assert check_output(fmt.name, names, awkward) == len(numbers)
 
 
+def test_noisy_fonts():
+    """Their classes are close to breaking even, and their exceptions run along both rows and columns."""
+    for seed in range(20):
+        chance = random.Random(seed)
+        families = {f"g{number}": chance.randrange(12) for number in range(60)}
+        usual = {(left, right): chance.choice([0, 0, -10, -20.5]) for left in range(12) for right in range(12)}
+        odd_rows = {(glyph, chance.randrange(12)): -30 for glyph in families}
+        odd_columns = {(chance.randrange(12), glyph): -40 for glyph in families}
+        noisy = {}
+        for left, row in families.items():
+            for right, column in families.items():
+                units = odd_rows.get((left, column)) or odd_columns.get((row, right)) or usual[row, column]
+                if chance.random() < seed / 80:
+                    units = chance.choice([0, -10, 10])
+                if units != 0:
+                    noisy[left, right] = units
+
+        save(f"noisy{seed}", list(families), noisy)
+        run(f"noisy{seed}")
+        assert check_output(f"noisy{seed}", families, noisy) <= len(noisy)
+
+
 def test_no_kerning():
     save("empty", ["A"], {})
     run("empty")
@@ -56,6 +79,12 @@ def test_file_that_contains_itself():
     cycle["A"] = cycle
     Path("cycle/kerning.plist").write_bytes(plistlib.dumps(cycle, fmt=plistlib.FMT_BINARY))
     assert "A A: expected a number, but found a dictionary" in run("cycle", exit_code=1).stderr
+
+
+def test_name_that_xml_cannot_hold():
+    save("unwritable", ["A\uffff"], {("A\uffff", "A\uffff"): -80}, plistlib.FMT_BINARY)
+    assert "couldn't write" in run("unwritable", exit_code=3).stderr
+    assert sorted(os.listdir("unwritable")) == ["glyphs.plist", "kerning.plist"]
 
 
 def test_python_cannot_leave_the_folder():
