@@ -1,4 +1,6 @@
 // Confirms that the kerning names only glyphs that the font has.
+must only panic explicitly
+
 import ./input { KerningFile }
 import ./kerning { Glyph, Kerning }
 

@@ -1,4 +1,6 @@
 // Checks the shape and values of what plistlib read, and turns it into glyphs and kerning.
+must only panic explicitly
+
 import ./kerning { Glyph, Kerning, Pair, Spacing, left_prefix, right_prefix }
 import ./plists { Entry, Value }
 import ./ufo

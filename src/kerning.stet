@@ -1,4 +1,5 @@
 // Kerning as the designer made it: an adjustment for each separate pair of glyphs.
+must only panic explicitly
 
 // UFO 3 tells a class from a glyph by these prefixes, so no glyph's name may begin with one.
 pub const left_prefix = "public.kern1."

@@ -1,4 +1,6 @@
 // Writes a class table as the groups.plist and kerning.plist of a UFO 3 font.
+must only panic explicitly
+
 import file_details
 import grants
 import io
