@@ -119,7 +119,6 @@ proof fn same_names(file: KerningFile, rows: [Entry], name: Glyph) {
   } by {
     if row.key is :text(left) {
       prove every later in at + 1..rows.size { not ufo.is_text(rows[later].key, left) }
-      prove ufo.lookup(rows, left) is some(found) and identical(found, row.value)
     }
   }
 }

@@ -172,12 +172,5 @@ pub proof fn equal_groups_are_alike(first: Value, second: Value, prefix: Str, gl
 
   prove every at, group in entries(first) {
     is_member(group, prefix, glyph) == is_member(entries(second)[at], prefix, glyph)
-  } by {
-    equal_members(group, entries(second)[at], prefix, glyph)
   }
-}
-
-proof fn equal_members(first: Entry, second: Entry, prefix: Str, glyph: Str) {
-  require first == second
-  claim is_member(first, prefix, glyph) == is_member(second, prefix, glyph)
 }
