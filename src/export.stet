@@ -1,0 +1,153 @@
+// Turns a class table into the values of a UFO 3 font's groups.plist and kerning.plist.
+must only panic explicitly
+
+import ./class_table { ClassTable, Rule, Term }
+import ./classes { Classes }
+import ./kerning { Glyph, Pair, Spacing, left_prefix, right_prefix }
+import ./plists { Entry, Value }
+import ./ufo
+
+pub data Files { groups: Value, kerning: Value }
+
+pub fn files_of(condensed: ClassTable) -> Files {
+  claim stands_for(result.groups, result.kerning, condensed)
+
+  Files { groups: groups_value(condensed), kerning: kerning_value(condensed) }
+}
+
+// A font tool that reads these files finds the table's spacing for every pair, and no glyph in two
+// classes on one side.
+pub spec fn stands_for(groups: Value, kerning: Value, condensed: ClassTable) -> Bool {
+  (every pair: Pair {
+    ufo.spacing(groups, kerning, pair) == condensed.spacing(pair)
+  })
+    and every glyph: Glyph {
+      ufo.has_one_class_at_most(groups, left_prefix, glyph)
+        and ufo.has_one_class_at_most(groups, right_prefix, glyph)
+    }
+}
+
+// Values that are equal to the files stand for the table too.
+pub proof fn equal_files(files: Files, groups: Value, kerning: Value, condensed: ClassTable) {
+  require stands_for(files.groups, files.kerning, condensed)
+  require groups == files.groups and kerning == files.kerning
+  claim stands_for(groups, kerning, condensed)
+
+  prove every left: Text, right: Text {
+    ufo.number_at(ufo.entries(kerning), left, right)
+      == ufo.number_at(ufo.entries(files.kerning), left, right)
+  } by {
+    ufo.equal_kerning_is_alike(kerning, files.kerning, left, right)
+  }
+
+  prove every prefix: Text, glyph: Text {
+    ufo.class_key(groups, prefix, glyph) == ufo.class_key(files.groups, prefix, glyph)
+      and ufo.has_one_class_at_most(groups, prefix, glyph)
+        == ufo.has_one_class_at_most(files.groups, prefix, glyph)
+  } by {
+    ufo.equal_groups_are_alike(groups, files.groups, prefix, glyph)
+  }
+}
+
+fn groups_value(condensed: ClassTable) -> Value {
+  claim lists_classes(ufo.entries(result), condensed.left, left_prefix)
+  claim lists_classes(ufo.entries(result), condensed.right, right_prefix)
+
+  sorted_dict(groups_of(condensed.left, left_prefix) + groups_of(condensed.right, right_prefix))
+}
+
+fn groups_of(classes: Classes, prefix: Str) -> List<Entry> {
+  claim lists_classes(result, classes, prefix)
+  claim every group in result { group.key is :text(key) and key.starts_with(prefix) }
+
+  classes.members.map((class, glyphs) => Entry {
+    key: :text(key_for(:class(class), prefix)),
+    value: :array(glyphs.map(glyph => Value.text(glyph))),
+  })
+}
+
+// Each glyph is listed under its class's key, and under no other.
+spec fn lists_classes(groups: [Entry], classes: Classes, prefix: Str) -> Bool {
+  every glyph: Glyph {
+    classes.class_of.has(glyph) == (any group in groups { ufo.is_member(group, prefix, glyph) })
+      and every group in groups {
+        if ufo.is_member(group, prefix, glyph) {
+          group.key is :text(key) and is_key_for(key, :class(classes.class_of[glyph]), prefix)
+        }
+      }
+  }
+}
+
+fn kerning_value(condensed: ClassTable) -> Value {
+  claim every rule: Rule, left: Text, right: Text {
+    if is_key_for(left, rule.left, left_prefix) and is_key_for(right, rule.right, right_prefix) {
+      ufo.number_at(ufo.entries(result), left, right) == condensed.entries.get(rule)
+    }
+  }
+
+  var rows = Map<Text, Map<Text, Spacing>>()
+  for rule, spacing in condensed.entries {
+    invariant every other: Rule, left: Text, right: Text {
+      if is_key_for(left, other.left, left_prefix)
+          and is_key_for(right, other.right, right_prefix) {
+        cell(rows, left, right)
+          == if _rest.has(other) { none } else { condensed.entries.get(other) }
+      }
+    }
+
+    edit row = rows.get_or_insert(key_for(rule.left, left_prefix), Map())
+    row[key_for(rule.right, right_prefix)] = spacing
+  }
+
+  rows_value(rows)
+}
+
+spec fn cell(rows: Map<Text, Map<Text, Spacing>>, left: Str, right: Str) -> Spacing? {
+  if rows.has(left) { rows[left].get(right) } else { none }
+}
+
+fn rows_value(rows: Map<Text, Map<Text, Spacing>>) -> Value {
+  claim every left: Text, right: Text {
+    ufo.number_at(ufo.entries(result), left, right) == cell(rows, left, right)
+  }
+
+  sorted_dict(rows.map((left, row) => Entry { key: :text(left), value: row_value(row) }))
+}
+
+fn row_value(row: Map<Text, Spacing>) -> Value {
+  claim every right: Text { ufo.number_in(ufo.entries(result), right) == row.get(right) }
+
+  sorted_dict(row.map((right, spacing) => Entry { key: :text(right), value: number_for(spacing) }))
+}
+
+fn key_for(term: Term, prefix: Str) -> Text {
+  claim is_key_for(result, term, prefix)
+
+  match term {
+    :glyph(glyph) => glyph
+    :class(class) => "{prefix}{class}"
+  }
+}
+
+spec fn is_key_for(key: Str, term: Term, prefix: Str) -> Bool {
+  match term {
+    :glyph(glyph) => key == glyph
+    :class(class) => key.bytes == prefix.bytes + class.bytes
+  }
+}
+
+fn number_for(spacing: Spacing) -> Value {
+  claim ufo.number(result) == spacing
+
+  match spacing {
+    :whole(units) => :integer(units)
+    :real(bits) => :real(F64.from_bits(bits))
+  }
+}
+
+fn sorted_dict(take entries: List<Entry>) -> Value {
+  claim is_permutation(ufo.entries(result), old entries)
+
+  entries.sort_by(entry => if entry.key is :text(key) { key[..] } else { "" })
+  :dict(entries)
+}
