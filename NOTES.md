@@ -2,7 +2,8 @@
 
 ## Open questions
 - **What is the length of the table?** It's taken to be the number of kerning entries. The lists of
-  class members aren't counted, so two glyphs that share a single pair can form a class.
+  class members aren't counted, so two glyphs that share a single pair can form a class. A class
+  shortens the table if breaking up that class alone would lengthen it.
 - **Should a pair that names a missing glyph stop the run?** It does, since dropping the pair would
   lose the designer's work, and keeping it would write a broken table.
 - **Which property lists?** Those of the UFO 3 font format, which font editors read and write.

@@ -53,23 +53,46 @@ src/class_table.stet keeps the spacing.
 
 ## How sure it is
 
+The proofs run from the values that plistlib reads in your files to the values that it reads back
+from the new ones. What those values mean is defined in src/ufo.stet, so read that as part of the
+claims. The main ones are in src/main.stet, src/input.stet, src/export.stet and src/output.stet.
+
 **Proved**
-- The table that's passed on for saving gives every pair the spacing that it has in the kerning that
-  was read, including pairs that were never kerned. That holds whatever classes the search chooses.
-- In that table, a glyph is in at most one class on each side.
-- No file is written until the check for missing glyphs has passed. It passes exactly when every
-  glyph that was read from the kerning is in the glyph list. A dry run writes no file.
+- The table gives every pair the spacing that it has in the `--kerning` file, including pairs that
+  were never kerned. So no slip is ever corrected. That holds whatever classes the search chooses.
+- The values that are made from the table give every pair that same spacing, by UFO 3's lookup. They
+  list a glyph in at most one class on each side, and no class's key is ever a glyph's name.
+- What plistlib read is accepted as kerning, or as a glyph list, exactly when it has the right
+  shape, valid names, finite numbers and, in the kerning, no repeated key.
+- Nothing is saved unless every glyph in the `--kerning` file is in the `--glyphs` file. That check
+  passes exactly when none is missing, and otherwise finds all that are. A dry run saves nothing,
+  and any other run that succeeds has saved the table under the name `--out`.
+- Files and folders are made only by calls that refuse a name that's taken, and the only thing
+  that's ever renamed or removed is the draft folder that the run itself created. That those calls
+  do refuse is up to Stet's library and the system.
 
 **Checked on every run**
-- The shape and values of what Python read.
-- Each written file reads back as what was sent, before the new folder gets its name.
+
+It's proved that neither check can be skipped. If one fails, the run stops and leaves no output.
+- Each class shortens the table: if it alone were broken up, and its glyphs' pairs were written in
+  the shortest way, there would be more entries. A table with classes also has fewer entries than
+  there are kerned pairs. The check is in src/savings.stet, and shares no code with the search.
+  Only a bug can make it fail, which is a panic with exit code 101.
+- Both new files read back as what was sent, before their folder gets its name. It's proved that
+  what was read back then has the table's spacing, and no glyph in two classes on one side.
+
+**Enforced by the sandbox**
+- Python can read only `--folder` and the system's libraries, and can't change any file. A build
+  that grants it a folder to write is refused. A test shows that it can't follow a link out.
 
 **Only tested**
-- Turning property lists into pairs, and the table into property lists, and that the table's lookup
-  is UFO 3's. A separate lookup in Python checks every pair of the sample font's written files, and
-  those of a font with over 250,000 pairs.
-- Each class shortens the table. That's compared with a search of every way to do without the class,
-  on small generated fonts.
+- plistlib and src/plists.py, which turn bytes into values and back, and that src/ufo.stet's lookup
+  is UFO 3's. A separate lookup in Python checks every pair in the written files of the sample font,
+  of twenty noisy ones, and of one with over 250,000 pairs. No font editor has been tried.
+- That the search always passes the check on classes, and that the check counts correctly. It's
+  compared with every table that lacks the class, on fonts of three glyphs, and Python counts again
+  from the written files of the fonts above.
+- A left glyph's exception never crosses a right glyph's.
 - Which glyphs are grouped, and which exceptions are called slips.
-- An existing folder is never replaced, and a crash or a second run leaves both files or neither.
-- Python can't follow a link out of the folder.
+- The printing of the report, of faults and of missing glyphs, and the exit codes.
+- A crash or a second run leaves both files or neither.
