@@ -73,11 +73,12 @@ claims. The main ones are in src/main.stet, src/input.stet, src/export.stet and 
 
 **Checked on every run**
 
-It's proved that neither check can be skipped. If one fails, the run stops and leaves no output.
+If either check fails, the run stops and leaves no output.
 - Each class shortens the table: if it alone were broken up, and its glyphs' pairs were written in
   the shortest way, there would be more entries. A table with classes also has fewer entries than
   there are kerned pairs. The check is in src/savings.stet, and shares no code with the search.
-  Only a bug can make it fail, which is a panic with exit code 101.
+  It's proved that no table is saved without passing it. Only a bug can make it fail, which is a
+  panic with exit code 101.
 - Both new files read back as what was sent, before their folder gets its name. It's proved that
   what was read back then has the table's spacing, and no glyph in two classes on one side.
 

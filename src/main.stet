@@ -40,9 +40,12 @@ claim before output.save(_, _, condensed) {
   }
 }
 
-// Each of its classes has passed the check that it shortens the table.
+// Each of its classes has passed the check that it shortens the table, against that same spacing.
 claim before output.save(_, _, condensed) {
-  any input.kerning_file(_) returned file { every_class_shortens(file.kerning, condensed) }
+  any input.kerning_file(_) returned file {
+    every_class_shortens(file.kerning, condensed)
+      and every pair: Pair { file.kerning.spacing(pair) == condensed.spacing(pair) }
+  }
 }
 
 // It's saved where the options say, and never in a dry run.
