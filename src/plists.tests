@@ -40,3 +40,13 @@ test "a damaged or missing file is a failure" {
   expect read_sample("cut_short.plist") fails FileError { .. }
   expect read_sample("absent.plist") fails FileError { .. }
 }
+
+test "a typing mistake is refused by its line, and not read as some other kerning" {
+  name = each("minus_entity.plist", "minus_outside.plist", "capital_tags.plist")
+  value = read_sample(name) catch e {
+    expect e.message.contains("line 5")
+    return
+  }
+
+  panic("{name} was read as {value}")
+}
