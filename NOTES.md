@@ -27,6 +27,8 @@
   fractions are kept exactly. NaN, infinities and integers beyond signed 64 bits are refused.
 - A key that's repeated in the kerning is refused, since one of its values would be lost. A name
   that's repeated in the glyph list is harmless, and allowed.
+- An XML file is refused as unreadable, with a line number, if it has anything that plistlib would
+  pass over: an unknown tag or entity, stray text, a key with no value, or two values at the top.
 - A glyph name is compared exactly. It can't be empty, hold a control character, or begin with
   `public.kern1.` or `public.kern2.`.
 - XML can't hold U+FFFE or U+FFFF. If a kerned glyph's name has one, the run exits with 3 and leaves

@@ -1,6 +1,8 @@
 """The Python side of plists.stet."""
 import os
 import plistlib
+from dataclasses import dataclass
+from xml.parsers import expat
 
 from stet import Entry, Value
 
@@ -17,19 +19,66 @@ class Entries(dict):
 
 
 def read(folder, name):
-    dictionaries = []
-
-    def new_dictionary():
-        dictionaries.append(Entries())
-        return dictionaries[-1]
-
     with open(os.path.join(folder, name), "rb") as file:
-        root = plistlib.load(file, dict_type=new_dictionary)
+        contents = file.read()
 
-    # Of several dictionaries at the top of a file, plistlib silently returns the last.
-    if isinstance(root, dict) and root is not dictionaries[0]:
-        return Value.other("several dictionaries")
+    root = plistlib.loads(contents, dict_type=Entries)
+    if not contents.startswith(b"bplist00"):
+        check_xml(contents)
     return to_value(root, levels=2)
+
+
+TEXT_TAGS = {"key", "string", "integer", "real", "date", "data"}
+VALUE_TAGS = {"dict", "array", "string", "integer", "real", "date", "data", "true", "false"}
+
+
+@dataclass
+class OpenElement:
+    tag: str | None  # None stands for the file itself.
+    child_count: int = 0
+
+    def next_tags(self):
+        """What may come next inside it, by the grammar of property lists."""
+        match self.tag:
+            case "dict":
+                return VALUE_TAGS if self.child_count % 2 else {"key"}
+            case "array":
+                return VALUE_TAGS
+            case "plist" if self.child_count == 0:
+                return VALUE_TAGS
+            case None:
+                return VALUE_TAGS | {"plist"}
+            case _:
+                return set()
+
+
+def check_xml(contents):
+    """Refuses the XML that plistlib silently passes over. It would read `&minus;80` as 80, for one."""
+    parser = expat.ParserCreate()
+    path = [OpenElement(None)]
+
+    def refuse(problem):
+        raise ValueError(f"{problem} at line {parser.CurrentLineNumber}")
+
+    def start(tag, _attributes):
+        if tag not in path[-1].next_tags():
+            refuse(f"unexpected <{tag}>")
+        path[-1].child_count += 1
+        path.append(OpenElement(tag))
+
+    def end(tag):
+        if path.pop().child_count % 2 and tag == "dict":
+            refuse("a key has no value")
+
+    def text(characters):
+        if path[-1].tag not in TEXT_TAGS and not characters.isspace():
+            refuse(f"unexpected text {characters.strip()!r}")
+
+    parser.StartElementHandler = start
+    parser.EndElementHandler = end
+    parser.CharacterDataHandler = text
+    parser.SkippedEntityHandler = lambda entity, _is_parameter: refuse(f"unknown entity &{entity};")
+    parser.Parse(contents, True)
 
 
 def to_xml(value):

@@ -1,5 +1,6 @@
 // Reads and writes property lists by Python's plistlib. plists.py answers the port, in a sandbox
-// that can only read the granted folder. It judges nothing: all checks of a value are made in Stet.
+// that can only read the granted folder. It only judges a file's syntax: all checks of a value are
+// made in Stet.
 import glue
 import grants
 

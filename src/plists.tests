@@ -33,7 +33,7 @@ test "nothing that's repeated is silently dropped" {
     Entry { key: :text("V"), value: :integer(-80) },
     Entry { key: :text("V"), value: :integer(-8) },
   ])
-  expect read_sample("two_roots.plist") == :other("several dictionaries")
+  expect read_sample("two_roots.plist") fails FileError { .. }
 }
 
 test "a damaged or missing file is a failure" {
@@ -42,11 +42,11 @@ test "a damaged or missing file is a failure" {
 }
 
 test "a typing mistake is refused by its line, and not read as some other kerning" {
-  name = each("minus_entity.plist", "minus_outside.plist", "capital_tags.plist")
-  value = read_sample(name) catch e {
-    expect e.message.contains("line 5")
-    return
-  }
+  (name, problem) = each(
+    ("minus_entity.plist", "unknown entity &minus;"),
+    ("minus_outside.plist", "unexpected text '-'"),
+    ("capital_tags.plist", "unexpected <Key>"),
+  )
 
-  panic("{name} was read as {value}")
+  expect read_sample(name) fails FileError { name, message: "ValueError: {problem} at line 5" }
 }
