@@ -18,6 +18,11 @@ test "accented cousins share a class on each side" {
     == ["@A @V -80", "@V @A -75"]
 }
 
+test "a class takes the name with the fewest characters, and then the first in sorted order" {
+  expect entries_for(["Zh Ж / ab あ / -80"]) == ["@Ж @あ -80"]
+  expect entries_for(["Ä AE Á / W V / -80"]) == ["@Á @V -80"]
+}
+
 test "a pair that was never kerned gets an exception of zero" {
   expect entries_for(["A Aacute Agrave / V W / -80", "Agrave / W / 0"])
     == ["@A @V -80", "Agrave W 0"]
