@@ -65,7 +65,7 @@ fn classes_of(side: Side, groups: Groups) -> Classes {
 
 // A class takes its shortest name, which is usually the letter without an accent.
 fn term_for(side: Side, glyphs: [Size]) -> Term {
-  shortest = glyphs.min_by(glyph => side.names[glyph].size) else panic("no group is empty")
+  shortest = glyphs.min_by(glyph => side.names[glyph].char_count()) else panic("no group is empty")
   if glyphs.size == 1 { :glyph(side.names[shortest]) } else { :class(side.names[shortest]) }
 }
 
