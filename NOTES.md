@@ -40,4 +40,3 @@
   A possible slip is an exception for one pair whose spacing none of them shares, while more than
   half of them, and at least two, agree on another. Slips don't change the exit code.
 - A run that's killed can leave a hidden `.draft-…` folder, which is safe to delete.
-- If `--folder` doesn't exist, the sandbox creates it, empty, and the run then fails to find its files.

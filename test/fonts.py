@@ -73,6 +73,11 @@ def test_missing_glyph():
     assert sorted(os.listdir("missing")) == ["glyphs.plist", "kerning.plist"]
 
 
+def test_mistyped_folder():
+    assert "No such file" in run("mistyped", exit_code=2).stderr
+    assert not os.path.lexists("mistyped")
+
+
 def test_file_that_contains_itself():
     save("cycle", ["A"], {})
     cycle = {}
