@@ -11,6 +11,9 @@
 - **Must Python itself put the files on disk?** It doesn't. plistlib writes each file's contents, and
   Stet saves them. The sandbox can't let Python write in only a part of the folder, so otherwise it
   could overwrite the designer's own files.
+- **Should slips be looked for outside the classes?** They aren't, since the spec speaks of lone
+  exceptions. So if A and its cousins are kerned only against V, by -80, and Aacute by 80, Aacute is
+  left out of their class and nothing is pointed out. Finding that would mean guessing from names.
 
 ## Rules that must always hold
 1. Every pair has exactly the spacing it had before, including the pairs I never kerned.
@@ -21,7 +24,8 @@
 6. My own files are never changed, and Python reaches nothing outside the folder I gave.
 
 ## Other rules
-- A class is named after its glyph with the shortest name, and then the first in sorted order.
+- A class is named after its glyph with the shortest name in characters, and then the first in
+  sorted order.
 - The order of the input files' entries makes no difference to the output.
 - A pair that's kerned by 0 is the same as one that isn't kerned, and -80.0 is written as -80. Other
   fractions are kept exactly. NaN, infinities and integers beyond signed 64 bits are refused.
@@ -32,11 +36,12 @@
 - A glyph name is compared exactly. It can't be empty, hold a control character, or begin with
   `public.kern1.` or `public.kern2.`.
 - XML can't hold U+FFFE or U+FFFF. If a kerned glyph's name has one, the run exits with 3 and leaves
-  no output.
+  no output. A dry run doesn't notice.
 - A missing glyph is reported even if its pairs are all 0, or it's listed with none.
 - An exception for a glyph against a class never crosses one for a class against a glyph, so the
   spacing doesn't depend on which of those a font tool prefers.
 - A pair's similar pairs are those made by swapping one of its glyphs for another of the same class.
   A possible slip is an exception for one pair whose spacing none of them shares, while more than
   half of them, and at least two, agree on another. Slips don't change the exit code.
-- A run that's killed can leave a hidden `.draft-…` folder, which is safe to delete.
+- A run that's killed, or stopped by Ctrl-C, can leave a hidden `.draft-…` folder, which is safe to
+  delete.
