@@ -36,8 +36,11 @@ new ones for Stet to save. It runs in a sandbox that can read `--folder`, and ca
 | `--glyphs FILE` | glyphs.plist | An array of glyph names. For a UFO, pass `glyphs/contents.plist`. |
 | `--out NAME` | classes | A new folder for groups.plist and kerning.plist, in UFO 3's format. It mustn't exist yet. |
 
-`--dry-run` prints the report and writes no files. The new groups.plist has only kerning classes, so
-if your font has other groups, merge the two files.
+`--dry-run` prints the report and writes no files.
+
+The new groups.plist has only kerning classes. If your font has other groups, copy them into it, but
+leave out any whose name begins with `public.kern1.` or `public.kern2.`. Those old classes could put
+a glyph in two classes, and change its spacing.
 
 It exits with 1 for a faulty value or a missing glyph, with 2 for a wrong option, an unreadable file
 or an `--out` that exists, and with 3 if the output couldn't be written.
@@ -83,17 +86,21 @@ If either check fails, the run stops and leaves no output.
   what was read back then has the table's spacing, and no glyph in two classes on one side.
 
 **Enforced by the sandbox**
-- Python can read only `--folder` and the system's libraries, and can't change any file. A build
-  that grants it a folder to write is refused. A test shows that it can't follow a link out.
+- Python can read only `--folder` and the system's programs and libraries, such as all of /usr, and
+  can't change any file. A build that grants it a folder to write is refused. A test shows that it
+  can't follow a link to another of your folders.
 
 **Only tested**
 - plistlib and src/plists.py, which turn bytes into values and back, and that src/ufo.stet's lookup
   is UFO 3's. A separate lookup in Python checks every pair in the written files of the sample font,
   of twenty noisy ones, and of one with over 250,000 pairs. No font editor has been tried.
+- That no part of an XML file is passed over. Some 600 small edits of a kerning file are each read
+  in full or refused.
+- That a valid font does get its files, and that its classes list only its own glyphs, once each.
 - That the search always passes the check on classes, and that the check counts correctly. It's
   compared with every table that lacks the class, on fonts of three glyphs, and Python counts again
   from the written files of the fonts above.
 - A left glyph's exception never crosses a right glyph's.
-- Which glyphs are grouped, and which exceptions are called slips.
+- Which glyphs are grouped, what their classes are named, and which exceptions are called slips.
 - The printing of the report, of faults and of missing glyphs, and the exit codes.
 - A crash or a second run leaves both files or neither.
