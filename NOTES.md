@@ -1,31 +1,39 @@
 # Notes
 
 ## Open questions
-- **What is the length of the table?** It's taken to be the number of kerning entries. The lists of
-  class members aren't counted, so two glyphs that share a single pair can form a class. A class
-  shortens the table if breaking up that class alone would lengthen it.
-- **Should a pair that names a missing glyph stop the run?** It does, since dropping the pair would
-  lose the designer's work, and keeping it would write a broken table.
-- **Which property lists?** Those of the UFO 3 font format, which font editors read and write.
-  Kerning that already uses classes is refused, since the spec speaks only of separate pairs.
-- **Must Python itself put the files on disk?** It doesn't. plistlib writes each file's contents, and
-  Stet saves them. The sandbox can't let Python write in only a part of the folder, so otherwise it
-  could overwrite the designer's own files.
-- **Should slips be looked for outside the classes?** They aren't, since the spec speaks of lone
-  exceptions. So if A and its cousins are kerned only against V, by -80, and Aacute by 80, Aacute is
-  left out of their class and nothing is pointed out. Finding that would mean guessing from names.
+- **Is "the class as written" the one in the new groups.plist?** It's taken to be, so newcomers count
+  when a glyph of mine is found to be unkerned, unlike half of its class.
+- **Does "given its own output, it never writes more entries" hold with `--regroup`?** Only if that
+  output was made without my classes too. `--regroup` gives the answer for a font with none, which
+  can be longer than a table that was built on good classes.
 
 ## Rules that must always hold
-1. Every pair has exactly the spacing it had before, including the pairs I never kerned.
+1. Every pair keeps the spacing that my kerning and classes gave it, unkerned pairs included.
 2. A glyph is in at most one class on each side.
-3. A class is formed only when it shortens the table.
-4. If my kerning names a glyph that I don't have, I'm told, and nothing is written.
+3. The program forms a class only when it shortens the table.
+4. If my kerning or a group names a glyph that I don't have, I'm told, and nothing is written.
 5. A likely slip is pointed out, and never corrected for me.
 6. My own files are never changed, and Python reaches nothing outside the folder I gave.
+7. Unless I ask to regroup, each of my classes comes out under its own name with all its glyphs. My
+   other groups always come out unchanged.
 
 ## Other rules
-- A class is named after its glyph with the shortest name in characters, and then the first in
-  sorted order.
+- A table's length is its number of entries. A class shortens it if breaking up that class alone
+  would lengthen it.
+- A new class is named after its glyph with the shortest name in characters, and then the first in
+  sorted order. If I have a class of that name on that side, it gets `_2`, or else `_3`, and so on,
+  passing over any name that another new class has from its own glyph.
+- My classes keep their glyphs in my order, with a repeated one listed once. Newcomers go last,
+  sorted. A repeat in any other group is copied.
+- An empty class stays empty, with no entries. No entry names the glyph of a one-glyph class: the
+  class stands for it, even against a single glyph of another class.
+- A classless glyph joins a class of mine only if taking it out again would lengthen the table. A
+  kerned one that's spaced exactly like all the glyphs that I put in a class always joins. If
+  several classes fit, it joins the first by name.
+- Given its own output, the program never writes more entries.
+- The groups are refused if they have the wrong shape or a repeated name, or put a glyph in two
+  classes on one side. So is kerning that names a class that's undefined or on the wrong side. That
+  holds with `--regroup` too. Any string can be a group's name.
 - The order of the input files' entries makes no difference to the output.
 - A pair that's kerned by 0 is the same as one that isn't kerned, and -80.0 is written as -80. Other
   fractions are kept exactly. NaN, infinities and integers beyond signed 64 bits are refused.
@@ -35,13 +43,17 @@
   pass over: an unknown tag or entity, stray text, a key with no value, or two values at the top.
 - A glyph name is compared exactly. It can't be empty, hold a control character, or begin with
   `public.kern1.` or `public.kern2.`.
-- XML can't hold U+FFFE or U+FFFF. If a kerned glyph's name has one, the run exits with 3 and leaves
-  no output. A dry run doesn't notice.
+- XML can't hold U+FFFE, U+FFFF or most control characters. If a name that's to be written has one,
+  the run exits with 3 and leaves no output. A dry run doesn't notice.
 - A missing glyph is reported even if its pairs are all 0, or it's listed with none.
 - An exception for a glyph against a class never crosses one for a class against a glyph, so the
-  spacing doesn't depend on which of those a font tool prefers.
+  spacing doesn't depend on which of those a font tool prefers. That can take more entries than I had.
 - A pair's similar pairs are those made by swapping one of its glyphs for another of the same class.
   A possible slip is an exception for one pair whose spacing none of them shares, while more than
-  half of them, and at least two, agree on another. Slips don't change the exit code.
+  half of them, and at least two, agree on another. Slips don't change the exit code, and aren't
+  guessed from names. A pair is called forgotten only if no entry of mine reaches it, even one of 0.
+- A glyph that I put in a class, and that's spaced 0 throughout that side, is one slip if at least
+  half of the class is kerned there. It replaces any for that glyph's pairs on that side. These come
+  first, left before right, sorted by glyph.
 - A run that's killed, or stopped by Ctrl-C, can leave a hidden `.draft-…` folder, which is safe to
   delete.
