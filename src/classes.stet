@@ -1,7 +1,7 @@
 // The classes on one side of a pair.
 import ./kerning { Glyph }
 
-// A class is named after one of its glyphs.
+// A class's name, without the prefix that says which side it's on.
 pub type ClassName = Text
 
 pub type Classes {
@@ -16,6 +16,11 @@ pub type Classes {
 
 pub fn Classes.new() -> Classes { Classes { members: Map(), class_of: Map() } }
 
+// Adds a class with no glyphs, unless there's one of that name.
+pub fn Classes.declare(edit self, class: ClassName) {
+  if not @members.has(class) { @members[class] = [] }
+}
+
 // Puts the glyph in the class, unless it already has one. Returns whether it did.
 pub fn Classes.add(edit self, glyph: Glyph, class: ClassName) -> Bool {
   if @class_of.has(glyph) { return false }
@@ -23,6 +28,9 @@ pub fn Classes.add(edit self, glyph: Glyph, class: ClassName) -> Bool {
   @members.get_or_insert(class, []).push(glyph)
   true
 }
+
+// The classes that the designer made herself.
+pub data GivenClasses { left: Classes = Classes.new(), right: Classes = Classes.new() }
 
 pub proof fn a_glyph_has_at_most_one_class(
   classes: Classes,

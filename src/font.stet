@@ -1,6 +1,7 @@
-// Confirms that the kerning names only glyphs that the font has.
+// Confirms that the kerning and the groups name only glyphs that the font has.
 must only panic explicitly
 
+import ./groups { Group }
 import ./input { KerningFile }
 import ./kerning { Glyph, Kerning }
 
@@ -37,3 +38,18 @@ fn missing_glyphs(file: KerningFile, glyphs: Set<Glyph>) -> Map<Glyph, Int> {
 
   pair_counts
 }
+
+// Fails unless every glyph that a group lists is in the glyph list.
+pub fn confirm_members(groups: [Group], glyphs: Set<Glyph>) {
+  var listed_in = Map<Glyph, Set<Text>>()
+  for group in groups {
+    for glyph in group.glyphs {
+      if not glyphs.has(glyph) { listed_in.get_or_insert(glyph, Set()).add(group.name) }
+    }
+  }
+
+  if not listed_in.is_empty() { fail MissingMembers { listed_in } }
+}
+
+// Each missing glyph, with the names of the groups that list it.
+pub data MissingMembers { listed_in: Map<Glyph, Set<Text>> }

@@ -1,5 +1,6 @@
 // Short ways to write property lists and kerning in tests.
-import ./kerning { Kerning, Pair, Spacing }
+import ./groups { Group }
+import ./kerning { Glyph, Kerning, Pair, Spacing }
 import ./plists { Entry, Value }
 
 pub fn dict(entries: [(Str, Value)]) -> Value {
@@ -20,6 +21,14 @@ pub fn kerning_of(lines: [Str]) -> Kerning {
   }
 
   Kerning { pairs }
+}
+
+// Reads lines such as "public.kern1.A: A Aacute".
+pub fn groups_of(lines: [Str]) -> List<Group> {
+  lines.map(line => {
+    (name, some(glyphs)) = line.cut(':') else panic("a group's name ends with a colon")
+    Group { name, glyphs: glyphs.words().map(glyph => Glyph(glyph)) }
+  })
 }
 
 // A made-up font, whose glyphs each follow one of three patterns, apart from some stray pairs.

@@ -1,6 +1,7 @@
-// Checks the shape and values of what plistlib read, and turns it into glyphs and kerning.
+// Checks the shape and values of what plistlib read, and turns it into glyphs, groups and kerning.
 must only panic explicitly
 
+import ./groups { Group }
 import ./kerning { Glyph, Kerning, Pair, Spacing, left_prefix, right_prefix }
 import ./plists { Entry, Value }
 import ./ufo
@@ -10,7 +11,7 @@ pub data Invalid { problems: List<Text> }
 
 pub data KerningFile {
   kerning: Kerning,
-  lefts: Set<Glyph>,  // This includes a left glyph that's listed with no pairs.
+  lefts: Set<Text>,  // This includes a left glyph that's listed with no pairs.
 }
 
 pub spec fn KerningFile.names(self, name: Glyph) -> Bool {
@@ -58,6 +59,38 @@ pub fn glyph_list(value: Value) -> Set<Glyph> {
   glyphs
 }
 
+// Reads a dictionary from names to arrays of glyph names.
+pub fn group_list(value: Value) -> List<Group> {
+  var checker = Checker {}, names = Set<Text>(), groups = List<Group>()
+  listed = checker.entries(value, "top level")
+  for at, entry in listed {
+    :text(name) = entry.key else {
+      checker.mismatch("key {at + 1}", "a group's name", entry.key)
+      continue
+    }
+
+    if not checker.is_new(name, edit names, "key {at + 1}") { continue }
+    groups.push(Group { name, glyphs: checker.members(entry.value, name) })
+  }
+
+  checker.finish()
+  groups
+}
+
+fn Checker.members(edit self, value: Value, group: Str) -> List<Glyph> {
+  :array(items) = value else {
+    @mismatch(group, "an array of glyph names", value)
+    return []
+  }
+
+  var glyphs = List<Glyph>()
+  for at, item in items {
+    if @glyph(item, "{group}, item {at + 1}") is some(glyph) { glyphs.push(glyph) }
+  }
+
+  glyphs
+}
+
 // Reads a dictionary from left glyphs to dictionaries from right glyphs to numbers.
 pub fn kerning_file(value: Value) -> KerningFile {
   claim succeeds == ufo.is_kerning(value)
@@ -73,7 +106,7 @@ pub fn kerning_file(value: Value) -> KerningFile {
     every name: Glyph { result.names(name) == ufo.names(ufo.entries(value), name) }
   }
 
-  var checker = Checker {}, lefts = Set<Glyph>(), pairs = Map<Pair, Spacing>()
+  var checker = Checker {}, lefts = Set<Text>(), pairs = Map<Pair, Spacing>()
   rows = checker.entries(value, "top level")
   for at, row in rows {
     invariant checker.problems.is_empty() == (value is :dict(_) and ufo.are_rows(rows[..at]))
@@ -136,7 +169,7 @@ fn Checker.add_row(edit self, left: Glyph, cells: [Entry], edit pairs: Map<Pair,
     }
   }
 
-  var rights = Set<Glyph>()
+  var rights = Set<Text>()
   for at, cell in cells {
     invariant @problems.is_empty() == ((old @problems).is_empty() and ufo.are_cells(cells[..at]))
     invariant if @problems.is_empty() {
@@ -194,15 +227,19 @@ fn Checker.glyph(edit self, value: Value, place: Str) -> Glyph? {
 }
 
 // Reads a key that mustn't be among those already seen, and adds it to them.
-fn Checker.new_glyph(edit self, key: Value, edit seen: Set<Glyph>, place: Str) -> Glyph? {
+fn Checker.new_glyph(edit self, key: Value, edit seen: Set<Text>, place: Str) -> Glyph? {
   glyph = try @glyph(key, place)
-  if seen.has(glyph) {
-    @refuse(place, "{glyph} is listed more than once")
-    return none
+  if @is_new(glyph, edit seen, place) { glyph } else { none }
+}
+
+fn Checker.is_new(edit self, name: Str, edit seen: Set<Text>, place: Str) -> Bool {
+  if seen.has(name) {
+    @refuse(place, "{name} is listed more than once")
+    return false
   }
 
-  seen.add(glyph)
-  glyph
+  seen.add(name)
+  true
 }
 
 fn Checker.spacing(edit self, value: Value, place: Str) -> Spacing? {

@@ -1,4 +1,4 @@
-import ./helpers { dict, kerning_of, names }
+import ./helpers { dict, groups_of, kerning_of, names }
 
 test "a glyph list is an array, or a dictionary of file names" {
   expect glyph_list(names("A V A")) == Set<Glyph>.of(["A", "V"])
@@ -18,6 +18,32 @@ test "every fault in a glyph list is reported" {
     == ["public.glyphOrder: expected a file name, but found an array"]
   expect problems(() => { _ = glyph_list(:text("A")) })
     == ["top level: expected an array of glyph names, but found a string"]
+}
+
+test "groups are read just as they're listed" {
+  expect group_list(dict([("public.kern1.A", names("Aacute A A")), ("", names(""))]))
+    == groups_of(["public.kern1.A: Aacute A A", ":"])
+}
+
+test "every fault in the groups is reported" {
+  value = Value.dict([
+    Entry { key: :text("capitals"), value: :array([:text("A"), :integer(1), :text("")]) },
+    Entry { key: :integer(1), value: names("A") },
+    Entry { key: :text("capitals"), value: names("A") },
+    Entry { key: :text("public.kern1.A"), value: :text("A") },
+    Entry { key: :text("nested"), value: names("public.kern1.A") },
+  ])
+
+  expect problems(() => { _ = group_list(value) }) == [
+    "capitals, item 2: expected a glyph name, but found a number",
+    "capitals, item 3: a glyph name can't be empty",
+    "key 2: expected a group's name, but found a number",
+    "key 3: capitals is listed more than once",
+    "public.kern1.A: expected an array of glyph names, but found a string",
+    "nested, item 1: public.kern1.A names a class, and only separate glyphs are read",
+  ]
+  expect problems(() => { _ = group_list(names("A")) })
+    == ["top level: expected a dictionary, but found an array"]
 }
 
 test "kerning is read pair by pair" {
@@ -57,6 +83,7 @@ test "every fault in the kerning is reported" {
 
 test "whatever Python returns is refused, or else read without losing a pair" (value: Value) {
   _ = problems(() => { _ = glyph_list(value) })
+  _ = problems(() => { _ = group_list(value) })
   file = kerning_file(value) catch _ { return }
   :dict(rows) = value else panic("only a dictionary is accepted")
   expect file.kerning.pairs.size

@@ -1,14 +1,17 @@
-// kernclass --folder FOLDER [--kerning FILE] [--glyphs FILE] [--out NAME] [--dry-run]
+// kernclass --folder FOLDER [--kerning FILE] [--glyphs FILE] [--groups FILE] [--out NAME]
+//    [--dry-run]
 //
 // Condenses a font's kerning pairs into classes and exceptions, and points out likely slips.
 import cli
 import grants
 import io
 import system
+import ./classes { GivenClasses }
 import ./condense { condense }
 import ./font
+import ./groups { Group, classes_in }
 import ./input
-import ./kerning { Kerning, Pair }
+import ./kerning { Glyph, Kerning, Pair }
 import ./output
 import ./plists
 import ./report
@@ -56,23 +59,27 @@ claim before output.save(folder, name, _) {
 }
 
 // Nothing is written in any other way.
-claim never uses files except [plists.Plists.read, output.save]
+claim never uses files except [plists.Plists.read, grants.Readable.exists, output.save]
 
 // Condenses the kerning in FOLDER into classes and exceptions, keeping every pair's spacing.
 data Options {
-  folder: cli.File,                      // the only folder that is read or written
+  folder: cli.File,  // the only folder that is read or written
   kerning: InnerPath = "kerning.plist",  // the kerning pairs, inside FOLDER
-  glyphs: InnerPath = "glyphs.plist",    // the glyph list, inside FOLDER
-  out: FolderName = "classes",           // the new folder to make inside FOLDER
-  dry_run: Bool,                         // report, but write nothing
+  glyphs: InnerPath = "glyphs.plist",  // the glyph list, inside FOLDER
+  groups: InnerPath?,  // the groups, inside FOLDER (default: groups.plist, if there is one)
+  out: FolderName = "classes",  // the new folder to make inside FOLDER
+  dry_run: Bool,  // report, but write nothing
 }
 
 Options is cli.Cli {
   folder as "--folder FOLDER",
   kerning as "--kerning FILE",
   glyphs as "--glyphs FILE",
+  groups as "--groups FILE",
   out as "--out NAME"
 }
+
+fn Options.groups_name(self) -> Str { @groups else "groups.plist" }
 
 type InnerPath = Text
   where not it.is_empty() and not it.starts_with("/") and not it.split('/').has(".."),
@@ -100,11 +107,27 @@ fn read_plist(sandbox: grants.Readable, name: Str) -> plists.Value {
   plists.read(sandbox, name) catch e { fail failure(:cannot_start, "{name}: {e.message}") }
 }
 
-fn read_kerning(sandbox: grants.Readable, options: Options) -> Kerning {
-  glyphs = input.glyph_list(read_plist(sandbox, options.glyphs)) catch input.Invalid(e) {
+fn read_glyphs(sandbox: grants.Readable, options: Options) -> Set<Glyph> {
+  input.glyph_list(read_plist(sandbox, options.glyphs)) catch input.Invalid(e) {
     fail faults_in(options.glyphs, e.problems)
   }
+}
 
+// A font needn't have a groups.plist, but a file that --groups names has to be there.
+fn read_groups(sandbox: grants.Readable, options: Options, glyphs: Set<Glyph>) -> List<Group> {
+  name = options.groups_name()
+  is_expected = options.groups is not none
+    or (sandbox.exists(name) catch e { fail failure(:cannot_start, "{e}") })
+  value = if is_expected { read_plist(sandbox, name) } else { plists.Value.dict([]) }
+  groups = input.group_list(value) catch e { fail faults_in(name, e.problems) }
+  font.confirm_members(groups, glyphs) catch missing {
+    fail faults_in(name, report.missing_member_lines(missing))
+  }
+
+  groups
+}
+
+fn read_kerning(sandbox: grants.Readable, options: Options, glyphs: Set<Glyph>) -> Kerning {
   file = input.kerning_file(read_plist(sandbox, options.kerning)) catch input.Invalid(e) {
     fail faults_in(options.kerning, e.problems)
   }
@@ -121,7 +144,14 @@ fn run(options: Options) {
   claim if succeeds and not options.dry_run { output.save returned _ }
 
   folder = options.folder.path()
-  kerning = read_kerning(grants.readable(folder), options)
+  sandbox = grants.readable(folder)
+  glyphs = read_glyphs(sandbox, options)
+  groups = read_groups(sandbox, options, glyphs)
+  _ = classes_in(groups) catch overlaps {
+    fail faults_in(options.groups_name(), report.overlap_lines(overlaps))
+  }
+
+  kerning = read_kerning(sandbox, options, glyphs)
   condensed = condense(kerning)
   var lines = report.summary(kerning, condensed) + report.slip_lines(slips.find(kerning, condensed))
 

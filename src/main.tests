@@ -85,6 +85,45 @@ test "missing glyphs and faulty values are all reported, and nothing is written"
   })
 }
 
+test "faulty groups are reported, and nothing is written" with scenarios {
+  (groups, message) = each(
+    (names("A"), "top level: expected a dictionary, but found an array"),
+    (dict([("round", names("")), ("round", names(""))]), "key 2: round is listed more than once"),
+    (
+      dict([
+        ("public.kern1.A", names("A Aacute")),
+        ("public.kern1.accents", names("Aacute Agrave")),
+      ]),
+      "Aacute is in both public.kern1.A and public.kern1.accents",
+    ),
+    (
+      dict([("public.kern1.A", names("A Aacute")), ("capitals", names("A Thorn V"))]),
+      "Thorn isn't in the glyph list (listed in capitals)",
+    ),
+  )
+
+  with_font(() => {
+    scenarios.write_file("font/groups.plist", encoded(groups))
+    expect run_command("--folder font")
+      == CommandResult { exit_code: 1, stderr: "kernclass: groups.plist: {message}\n" }
+    expect not has_output()
+  })
+}
+
+test "a file that --groups names must exist, and is read in place of groups.plist" with scenarios {
+  with_font(() => {
+    expect run_command("--folder font --groups groups.plist").exit_code == 2
+    scenarios.write_file("font/groups.plist", "?")
+    expect run_command("--folder font")
+      == CommandResult { exit_code: 2, stderr: "kernclass: groups.plist: Invalid file\n" }
+    expect not has_output()
+
+    scenarios.write_file("font/shared.plist", encoded(dict([])))
+    expect run_command("--folder font --groups shared.plist --dry-run")
+      == CommandResult { stdout: findings }
+  })
+}
+
 test "a file that holds a single value is refused" with scenarios {
   value = each(Value.text("A"), Value.integer(1), Value.real(0.5), Value.other("a date"))
   with_font(() => {
@@ -100,6 +139,7 @@ test "a name that leaves the folder is refused" with scenarios {
       each(
         "--folder font --kerning ../k",
         "--folder font --glyphs /g",
+        "--folder font --groups ../g",
         "--folder font --out a/b",
         "--folder font --out ..",
       )

@@ -1,7 +1,8 @@
 // Words what the command found.
 import ./class_table { ClassTable, Term }
 import ./classes { Classes }
-import ./font { MissingGlyphs }
+import ./font { MissingGlyphs, MissingMembers }
+import ./groups { Overlaps }
 import ./kerning { Kerning }
 import ./slips { Slip }
 
@@ -41,4 +42,14 @@ pub fn missing_lines(missing: MissingGlyphs) -> List<Text> {
   missing.pair_counts.map((glyph, count) => {
     "{glyph} isn't in the glyph list ({count.with_noun("pair", "pairs")})"
   })
+}
+
+pub fn missing_member_lines(missing: MissingMembers) -> List<Text> {
+  missing.listed_in.map((glyph, groups) => {
+    "{glyph} isn't in the glyph list (listed in {groups.keys().join(", ")})"
+  })
+}
+
+pub fn overlap_lines(overlaps: Overlaps) -> List<Text> {
+  overlaps.found.map(overlap => "{overlap.glyph} is in both {overlap.first} and {overlap.second}")
 }
