@@ -3,16 +3,18 @@ must only panic explicitly
 
 import ./class_table { ClassTable, Rule, Term }
 import ./classes { Classes }
-import ./kerning { Glyph, Pair, Spacing, left_prefix, right_prefix }
+import ./groups { Group }
+import ./kerning { Glyph, Pair, Spacing, is_class_key, left_prefix, right_prefix }
 import ./plists { Entry, Value }
 import ./ufo
 
 pub data Files { groups: Value, kerning: Value }
 
-pub fn files_of(condensed: ClassTable) -> Files {
+// The table has all the classes, so only the other groups are copied from the old ones.
+pub fn files_of(condensed: ClassTable, old_groups: [Group]) -> Files {
   claim stands_for(result.groups, result.kerning, condensed)
 
-  Files { groups: groups_value(condensed), kerning: kerning_value(condensed) }
+  Files { groups: groups_value(condensed, old_groups), kerning: kerning_value(condensed) }
 }
 
 // A font tool that reads these files finds the table's spacing for every pair, and no glyph in two
@@ -49,21 +51,28 @@ pub proof fn equal_files(files: Files, groups: Value, kerning: Value, condensed:
   }
 }
 
-fn groups_value(condensed: ClassTable) -> Value {
+fn groups_value(condensed: ClassTable, old_groups: [Group]) -> Value {
   claim lists_classes(ufo.entries(result), condensed.left, left_prefix)
   claim lists_classes(ufo.entries(result), condensed.right, right_prefix)
 
-  sorted_dict(groups_of(condensed.left, left_prefix) + groups_of(condensed.right, right_prefix))
+  classes = groups_of(condensed.left, left_prefix) + groups_of(condensed.right, right_prefix)
+  sorted_dict(classes + other_groups(old_groups))
+}
+
+fn other_groups(groups: [Group]) -> List<Entry> {
+  others = groups.filter(group => not is_class_key(group.name))
+  others.map(group => group_entry(group.name, group.glyphs))
+}
+
+fn group_entry(key: Str, glyphs: [Glyph]) -> Entry {
+  Entry { key: :text(key), value: :array(glyphs.map(glyph => Value.text(glyph))) }
 }
 
 fn groups_of(classes: Classes, prefix: Str) -> List<Entry> {
   claim lists_classes(result, classes, prefix)
   claim every group in result { group.key is :text(key) and key.starts_with(prefix) }
 
-  classes.members.map((class, glyphs) => Entry {
-    key: :text(key_for(:class(class), prefix)),
-    value: :array(glyphs.map(glyph => Value.text(glyph))),
-  })
+  classes.members.map((class, glyphs) => group_entry(key_for(:class(class), prefix), glyphs))
 }
 
 // Each glyph is listed under its class's key, and under no other.

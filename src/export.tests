@@ -20,7 +20,7 @@ fn keys_for(groups: Value, prefix: Str, glyph: Str) -> List<Text> {
 
 test "a UFO reader finds each pair's old spacing in what's written" (sample: Sample) {
   kerning = sample.kerning()
-  groups = groups_value(condense(kerning))
+  groups = groups_value(condense(kerning), [])
   written = kerning_value(condense(kerning))
   for left in 0..glyph_count {
     for right in 0..glyph_count {

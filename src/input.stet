@@ -2,7 +2,7 @@
 must only panic explicitly
 
 import ./groups { Group }
-import ./kerning { Glyph, Kerning, Pair, Spacing, left_prefix, right_prefix }
+import ./kerning { Glyph, Kerning, Pair, Spacing, is_class_key }
 import ./plists { Entry, Value }
 import ./ufo
 
@@ -261,7 +261,7 @@ fn name_problem(name: Str) -> Text? {
     return "a glyph name can't hold a control character"
   }
 
-  if name.starts_with(left_prefix) or name.starts_with(right_prefix) {
+  if is_class_key(name) {
     return "{name} names a class, and only separate glyphs are read"
   }
 

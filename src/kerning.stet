@@ -5,6 +5,10 @@ must only panic explicitly
 pub const left_prefix = "public.kern1."
 pub const right_prefix = "public.kern2."
 
+pub fn is_class_key(name: Str) -> Bool {
+  name.starts_with(left_prefix) or name.starts_with(right_prefix)
+}
+
 // A glyph's name, which can't be mistaken for a class's key.
 pub type Glyph = Text where not it.starts_with(left_prefix) and not it.starts_with(right_prefix)
 

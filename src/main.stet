@@ -21,7 +21,7 @@ import ./ufo
 
 // Nothing is saved unless every glyph in the file that --kerning names is in the one that --glyphs
 // names.
-claim before output.save(_, _, _) {
+claim before output.save(_, _, _, _) {
   any cli.read<Options>(_, _, _, _, _) returned options {
     any plists.Plists.read(_, kerning_name) returned :ok(kerning) {
       kerning_name == options.kerning
@@ -33,7 +33,7 @@ claim before output.save(_, _, _) {
 }
 
 // The table that's saved spaces every pair as the file that --kerning names does.
-claim before output.save(_, _, condensed) {
+claim before output.save(_, _, condensed, _) {
   any cli.read<Options>(_, _, _, _, _) returned options {
     any plists.Plists.read(_, name) returned :ok(kerning) {
       name == options.kerning
@@ -44,7 +44,7 @@ claim before output.save(_, _, condensed) {
 }
 
 // Each of its classes has passed the check that it shortens the table, against that same spacing.
-claim before output.save(_, _, condensed) {
+claim before output.save(_, _, condensed, _) {
   any input.kerning_file(_) returned file {
     every_class_shortens(file.kerning, condensed)
       and every pair: Pair { file.kerning.spacing(pair) == condensed.spacing(pair) }
@@ -52,7 +52,7 @@ claim before output.save(_, _, condensed) {
 }
 
 // It's saved where the options say, and never in a dry run.
-claim before output.save(folder, name, _) {
+claim before output.save(folder, name, _, _) {
   any cli.read<Options>(_, _, _, _, _) returned options {
     folder == options.folder.path() and name == options.out and not options.dry_run
   }
@@ -157,7 +157,7 @@ fn run(options: Options) {
 
   if not options.dry_run {
     destination = "{options.folder.text().trim_suffix("/")}/{options.out}"
-    output.save(folder, options.out, condensed) catch e {
+    output.save(folder, options.out, condensed, groups) catch e {
       fail match e {
         io.Error { reason: :exists, .. } =>
           failure(:cannot_start, "{destination} already exists: remove it, or choose another --out")

@@ -6,6 +6,7 @@ import grants
 import io
 import ./class_table { ClassTable }
 import ./export { equal_files, files_of, stands_for }
+import ./groups { Group }
 import ./plists { Plists, Value }
 
 // What plistlib wrote isn't what it was given.
@@ -13,7 +14,7 @@ pub data Garbled { name: Text }
 
 // Makes the new folder `name` inside `folder`. One file is no use without the other, so both are
 // written in a draft folder, which is renamed when they're ready.
-pub fn save(folder: Path, name: Str, condensed: ClassTable) {
+pub fn save(folder: Path, name: Str, condensed: ClassTable, old_groups: [Group]) {
   // Nothing that was there before is changed. The first three of these calls fail if their name is
   // taken, and the only thing that's ever moved or removed is a folder that this call created.
   claim never uses files except [
@@ -30,7 +31,7 @@ pub fn save(folder: Path, name: Str, condensed: ClassTable) {
 
   // The draft gets its name only once its files have been found to have the table's spacing.
   claim before io.rename_new(from, _, _) {
-    any fill_draft(_, filled, written) returned _ {
+    any fill_draft(_, filled, written, _) returned _ {
       from == inside(folder, filled) and identical(written, condensed)
     }
   }
@@ -40,7 +41,7 @@ pub fn save(folder: Path, name: Str, condensed: ClassTable) {
   file_details.make_folder(draft_path, mode: 0o777)
 
   {
-    fill_draft(folder, draft, condensed)
+    fill_draft(folder, draft, condensed, old_groups)
     io.rename_new(draft_path, inside(folder, name))
   } catch failure {
     io.remove_tree(draft_path) catch e { Log.line("a draft was left behind: {e}") }
@@ -50,7 +51,7 @@ pub fn save(folder: Path, name: Str, condensed: ClassTable) {
 
 fn inside(folder: Path, name: Str) -> Path { "{folder}/{name}" }
 
-fn fill_draft(folder: Path, draft: Str, condensed: ClassTable) {
+fn fill_draft(folder: Path, draft: Str, condensed: ClassTable, old_groups: [Group]) {
   // This is about what plistlib finds in the files, and not about what it was sent.
   claim if succeeds {
     any Plists.read(_, groups_name) returned :ok(groups) {
@@ -62,7 +63,7 @@ fn fill_draft(folder: Path, draft: Str, condensed: ClassTable) {
     }
   }
 
-  files = files_of(condensed)
+  files = files_of(condensed, old_groups)
   groups = write_and_check(folder, draft, "groups.plist", files.groups)
   kerning = write_and_check(folder, draft, "kerning.plist", files.kerning)
   proof equal_files(files, groups, kerning, condensed)

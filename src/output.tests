@@ -1,7 +1,7 @@
 import system { FakeDisk }
 import ./condense { condense }
 import ./fake_plists { FakePlists, decoded }
-import ./helpers { dict, kerning_of, names }
+import ./helpers { dict, groups_of, kerning_of, names }
 import ./plists { Plists }
 
 with Fs, Disk, FileInfo, FileControl = FakeDisk.new(), Plists = FakePlists {}
@@ -9,7 +9,7 @@ with Fs, Disk, FileInfo, FileControl = FakeDisk.new(), Plists = FakePlists {}
 fn save_sample() {
   io.make_folders("font")
   condensed = condense(kerning_of(["A Aacute / V W / -80", "T / o / -60"]))
-  save("font", "out", condensed)
+  save("font", "out", condensed, [])
 }
 
 test "the classes and their kerning are saved in a new folder" {
@@ -20,6 +20,18 @@ test "the classes and their kerning are saved in a new folder" {
   expect decoded(io.read("font/out/kerning.plist")) == dict([
     ("T", dict([("o", :integer(-60))])),
     ("public.kern1.A", dict([("public.kern2.V", :integer(-80))])),
+  ])
+}
+
+test "groups that aren't classes are copied unchanged, and old classes aren't" {
+  io.make_folders("font")
+  old_groups = groups_of(["public.kern1.old: A T", "round: o A o", "empty:", "public.kern1: T"])
+  save("font", "out", condense(kerning_of(["A Aacute / V / -80"])), old_groups)
+  expect decoded(io.read("font/out/groups.plist")) == dict([
+    ("empty", names("")),
+    ("public.kern1", names("T")),
+    ("public.kern1.A", names("A Aacute")),
+    ("round", names("o A o")),
   ])
 }
 
