@@ -31,6 +31,30 @@ fn class_or_glyph(classes: Classes, glyph: Glyph) -> Term {
   if classes.class_of.get(glyph) is some(class) { :class(class) } else { :glyph(glyph) }
 }
 
+// A table with just these entries, as the designer's own files have.
+pub fn ClassTable.as_written(
+  take left: Classes,
+  take right: Classes,
+  take entries: Map<Rule, Spacing>,
+) -> ClassTable {
+  ClassTable { left, right, entries }
+}
+
+// Lists each pair that an entry reaches, even if its spacing is 0.
+pub fn ClassTable.flattened(self) -> Kerning {
+  claim every pair: Pair { result.spacing(pair) == @spacing(pair) }
+
+  var pairs = Map<Pair, Spacing>()
+  for rule, _ in @entries {
+    rights = glyphs_of(@right, rule.right)
+    for left in glyphs_of(@left, rule.left) {
+      for right in rights { pairs[Pair { left, right }] = @spacing(Pair { left, right }) }
+    }
+  }
+
+  Kerning { pairs }
+}
+
 // Starts from the proposed entries, and adds an exception for each pair that they get wrong. So a
 // poor proposal can make the table longer, but can't change any spacing.
 pub fn ClassTable.of(

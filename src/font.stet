@@ -1,42 +1,64 @@
-// Confirms that the kerning and the groups name only glyphs that the font has.
+// Confirms that the kerning and the groups name only what the font has.
 must only panic explicitly
 
 import ./groups { Group }
 import ./input { KerningFile }
-import ./kerning { Glyph, Kerning }
+import ./kerning { Glyph, is_class_key }
 
-// Fails unless every glyph that the kerning file names is in the glyph list.
-pub fn confirm_glyphs(file: KerningFile, glyphs: Set<Glyph>) {
-  claim succeeds == every name: Glyph { glyphs.has(name) or not file.names(name) }
-  claim if fails MissingGlyphs(reported) {
-    every name: Glyph {
-      reported.pair_counts.has(name) == (file.names(name) and not glyphs.has(name))
+// Fails unless every name in the kerning file is a glyph in the list or a class in the groups.
+pub fn confirm_names(file: KerningFile, glyphs: Set<Glyph>, groups: [Group]) {
+  claim succeeds == every name: Text { is_defined(name, glyphs, groups) or not file.names(name) }
+  claim if fails MissingNames(reported) {
+    every name: Text {
+      reported.entry_counts.has(name) == (file.names(name) and not is_defined(name, glyphs, groups))
     }
   }
 
-  missing = missing_glyphs(file, glyphs)
-  if not missing.is_empty() { fail MissingGlyphs { pair_counts: missing } }
+  missing = missing_names(file, defined_names(glyphs, groups))
+  if not missing.is_empty() { fail MissingNames { entry_counts: missing } }
 }
 
-// Each missing glyph, with the number of pairs that name it.
-pub data MissingGlyphs { pair_counts: Map<Glyph, Int> }
+// Each missing glyph or class, with the number of entries that name it.
+pub data MissingNames { entry_counts: Map<Text, Int> }
 
-fn missing_glyphs(file: KerningFile, glyphs: Set<Glyph>) -> Map<Glyph, Int> {
-  claim every name: Glyph {
-    result.has(name) == (file.names(name) and not glyphs.has(name))
+spec fn is_defined(name: Str, glyphs: Set<Glyph>, groups: [Group]) -> Bool {
+  if is_class_key(name) {
+    any group in groups { group.name == name }
+  } else {
+    glyphs.has(name)
+  }
+}
+
+fn defined_names(glyphs: Set<Glyph>, groups: [Group]) -> Set<Text> {
+  claim every name: Text { result.has(name) == is_defined(name, glyphs, groups) }
+
+  var defined = Set<Text>()
+  for glyph in glyphs { defined.add(glyph) }
+  for group in groups {
+    if is_class_key(group.name) { defined.add(group.name) }
   }
 
-  var pair_counts = Map<Glyph, Int>()
+  defined
+}
+
+fn missing_names(file: KerningFile, defined: Set<Text>) -> Map<Text, Int> {
+  claim every name: Text {
+    result.has(name) == (file.names(name) and not defined.has(name))
+  }
+
+  var entry_counts = Map<Text, Int>()
   for left in file.lefts {
-    if not glyphs.has(left) { pair_counts[left] = 0 }
+    if not defined.has(left) { entry_counts[left] = 0 }
   }
 
-  for pair, _ in file.kerning.pairs {
-    if not glyphs.has(pair.left) { pair_counts.increment(pair.left) }
-    if not glyphs.has(pair.right) and pair.right != pair.left { pair_counts.increment(pair.right) }
+  for keys, _ in file.entries {
+    if not defined.has(keys.left) { entry_counts.increment(keys.left) }
+    if not defined.has(keys.right) and keys.right != keys.left {
+      entry_counts.increment(keys.right)
+    }
   }
 
-  pair_counts
+  entry_counts
 }
 
 // Fails unless every glyph that a group lists is in the glyph list.

@@ -1,5 +1,6 @@
 // Short ways to write property lists and kerning in tests.
 import ./groups { Group }
+import ./input { Keys }
 import ./kerning { Glyph, Kerning, Pair, Spacing }
 import ./plists { Entry, Value }
 
@@ -9,18 +10,24 @@ pub fn dict(entries: [(Str, Value)]) -> Value {
 
 pub fn names(text: Str) -> Value { :array(text.words().map(name => Value.text(name))) }
 
-// Reads lines such as "A Aacute / V W / -80", which kerns four pairs. A later line wins.
-pub fn kerning_of(lines: [Str]) -> Kerning {
-  var pairs = Map<Pair, Spacing>()
+// Reads lines such as "A Aacute / V W / -80", which has four entries. A later line wins.
+pub fn entries_of(lines: [Str]) -> Map<Keys, Spacing> {
+  var entries = Map<Keys, Spacing>()
   for line in lines {
     [lefts, rights, amount] = line.split('/').list() else panic("a line has three parts")
     units = amount.trim().to_int() else panic("a line ends with a number")
     for left in lefts.words() {
-      for right in rights.words() { pairs[Pair { left, right }] = :whole(units) }
+      for right in rights.words() { entries[Keys { left, right }] = :whole(units) }
     }
   }
 
-  Kerning { pairs }
+  entries
+}
+
+pub fn kerning_of(lines: [Str]) -> Kerning {
+  pairs =
+    entries_of(lines).map((keys, spacing) => (Pair { left: keys.left, right: keys.right }, spacing))
+  Kerning { pairs: Map.of_pairs(pairs) }
 }
 
 // Reads lines such as "public.kern1.A: A Aacute".

@@ -2,20 +2,23 @@
 must only panic explicitly
 
 import ./groups { Group }
-import ./kerning { Glyph, Kerning, Pair, Spacing, is_class_key }
+import ./kerning { Glyph, Spacing, is_class_key, left_prefix, right_prefix }
 import ./plists { Entry, Value }
 import ./ufo
 
 // Everything that's wrong with one file.
 pub data Invalid { problems: List<Text> }
 
+// Each names a glyph, or a class on its own side.
+pub data Keys { left: Text, right: Text }
+
 pub data KerningFile {
-  kerning: Kerning,
-  lefts: Set<Text>,  // This includes a left glyph that's listed with no pairs.
+  entries: Map<Keys, Spacing>,
+  lefts: Set<Text>,  // This includes a left key that's listed with no entries.
 }
 
-pub spec fn KerningFile.names(self, name: Glyph) -> Bool {
-  @lefts.has(name) or any pair, _ in @kerning.pairs { pair.left == name or pair.right == name }
+pub spec fn KerningFile.names(self, name: Str) -> Bool {
+  @lefts.has(name) or any keys, _ in @entries { keys.left == name or keys.right == name }
 }
 
 // Reads an array of names, or a dictionary from names to file names, like a UFO's contents.plist.
@@ -91,63 +94,63 @@ fn Checker.members(edit self, value: Value, group: Str) -> List<Glyph> {
   glyphs
 }
 
-// Reads a dictionary from left glyphs to dictionaries from right glyphs to numbers.
+// Reads a dictionary from left keys to dictionaries from right keys to numbers.
 pub fn kerning_file(value: Value) -> KerningFile {
   claim succeeds == ufo.is_kerning(value)
 
-  // No pair is lost, changed or made up.
+  // No entry is lost, changed or made up.
   claim if succeeds {
-    every pair: Pair {
-      result.kerning.pairs.get(pair) == ufo.number_at(ufo.entries(value), pair.left, pair.right)
+    every keys: Keys {
+      result.entries.get(keys) == ufo.number_at(ufo.entries(value), keys.left, keys.right)
     }
   }
 
   claim if succeeds {
-    every name: Glyph { result.names(name) == ufo.names(ufo.entries(value), name) }
+    every name: Text { result.names(name) == ufo.names(ufo.entries(value), name) }
   }
 
-  var checker = Checker {}, lefts = Set<Text>(), pairs = Map<Pair, Spacing>()
+  var checker = Checker {}, lefts = Set<Text>(), entries = Map<Keys, Spacing>()
   rows = checker.entries(value, "top level")
   for at, row in rows {
     invariant checker.problems.is_empty() == (value is :dict(_) and ufo.are_rows(rows[..at]))
     invariant if checker.problems.is_empty() {
-      every left: Glyph {
+      every left: Text {
         lefts.has(left) == (ufo.lookup(rows[..at], left) is not none)
       }
     }
 
     invariant if checker.problems.is_empty() {
-      every pair: Pair {
-        pairs.get(pair) == ufo.number_at(rows[..at], pair.left, pair.right)
+      every keys: Keys {
+        entries.get(keys) == ufo.number_at(rows[..at], keys.left, keys.right)
       }
     }
 
-    left = checker.new_glyph(row.key, edit lefts, "key {at + 1}") else continue
+    left = checker.new_key(row.key, left_prefix, edit lefts, "key {at + 1}") else continue
     cells = checker.entries(row.value, left)
-    checker.add_row(left, cells, edit pairs)
+    checker.add_row(left, cells, edit entries)
   }
 
   checker.finish()
-  file = KerningFile { kerning: Kerning { pairs }, lefts }
-  prove every name: Glyph { file.names(name) == ufo.names(rows, name) } by {
+  file = KerningFile { entries, lefts }
+  prove every name: Text { file.names(name) == ufo.names(rows, name) } by {
     same_names(file, rows, name)
   }
 
   file
 }
 
-proof fn same_names(file: KerningFile, rows: [Entry], name: Glyph) {
+proof fn same_names(file: KerningFile, rows: [Entry], name: Str) {
   require ufo.are_rows(rows)
-  require every left: Glyph { file.lefts.has(left) == (ufo.lookup(rows, left) is not none) }
-  require every pair: Pair {
-    file.kerning.pairs.get(pair) == ufo.number_at(rows, pair.left, pair.right)
+  require every left: Text { file.lefts.has(left) == (ufo.lookup(rows, left) is not none) }
+  require every keys: Keys {
+    file.entries.get(keys) == ufo.number_at(rows, keys.left, keys.right)
   }
 
   claim file.names(name) == ufo.names(rows, name)
 
   prove every at, row in rows {
     if row.key is :text(left) and ufo.lookup(ufo.entries(row.value), name) is not none {
-      file.kerning.pairs.has(Pair { left, right: name })
+      file.entries.has(Keys { left, right: name })
     }
   } by {
     if row.key is :text(left) {
@@ -156,15 +159,15 @@ proof fn same_names(file: KerningFile, rows: [Entry], name: Glyph) {
   }
 }
 
-fn Checker.add_row(edit self, left: Glyph, cells: [Entry], edit pairs: Map<Pair, Spacing>) {
+fn Checker.add_row(edit self, left: Str, cells: [Entry], edit entries: Map<Keys, Spacing>) {
   claim @problems.is_empty() == ((old @problems).is_empty() and ufo.are_cells(cells))
   claim if @problems.is_empty() {
-    every pair: Pair {
-      pairs.get(pair)
-        == if pair.left == left {
-          ufo.number_in(cells, pair.right) else (old pairs).get(pair)
+    every keys: Keys {
+      entries.get(keys)
+        == if keys.left == left {
+          ufo.number_in(cells, keys.right) else (old entries).get(keys)
         } else {
-          (old pairs).get(pair)
+          (old entries).get(keys)
         }
     }
   }
@@ -173,25 +176,25 @@ fn Checker.add_row(edit self, left: Glyph, cells: [Entry], edit pairs: Map<Pair,
   for at, cell in cells {
     invariant @problems.is_empty() == ((old @problems).is_empty() and ufo.are_cells(cells[..at]))
     invariant if @problems.is_empty() {
-      every right: Glyph {
+      every right: Text {
         rights.has(right) == (ufo.lookup(cells[..at], right) is not none)
       }
     }
 
     invariant if @problems.is_empty() {
-      every pair: Pair {
-        pairs.get(pair)
-          == if pair.left == left {
-            ufo.number_in(cells[..at], pair.right) else (old pairs).get(pair)
+      every keys: Keys {
+        entries.get(keys)
+          == if keys.left == left {
+            ufo.number_in(cells[..at], keys.right) else (old entries).get(keys)
           } else {
-            (old pairs).get(pair)
+            (old entries).get(keys)
           }
       }
     }
 
-    right = @new_glyph(cell.key, edit rights, "{left}, key {at + 1}") else continue
+    right = @new_key(cell.key, right_prefix, edit rights, "{left}, key {at + 1}") else continue
     spacing = @spacing(cell.value, "{left} {right}") else continue
-    pairs[Pair { left, right }] = spacing
+    entries[Keys { left, right }] = spacing
   }
 }
 
@@ -226,10 +229,27 @@ fn Checker.glyph(edit self, value: Value, place: Str) -> Glyph? {
   none
 }
 
+// Reads the name of a glyph, or of a class on the prefix's side.
+fn Checker.key(edit self, value: Value, prefix: Str, place: Str) -> Text? {
+  if value is :text(key) and is_class_key(key) {
+    if key.starts_with(prefix) { return key }
+    @refuse(place, "{key} is a class for the other side of a pair")
+    return none
+  }
+
+  try @glyph(value, place)
+}
+
 // Reads a key that mustn't be among those already seen, and adds it to them.
-fn Checker.new_glyph(edit self, key: Value, edit seen: Set<Text>, place: Str) -> Glyph? {
-  glyph = try @glyph(key, place)
-  if @is_new(glyph, edit seen, place) { glyph } else { none }
+fn Checker.new_key(
+  edit self,
+  value: Value,
+  prefix: Str,
+  edit seen: Set<Text>,
+  place: Str,
+) -> Text? {
+  key = try @key(value, prefix, place)
+  if @is_new(key, edit seen, place) { key } else { none }
 }
 
 fn Checker.is_new(edit self, name: Str, edit seen: Set<Text>, place: Str) -> Bool {

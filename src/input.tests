@@ -1,4 +1,4 @@
-import ./helpers { dict, groups_of, kerning_of, names }
+import ./helpers { dict, entries_of, groups_of, names }
 
 test "a glyph list is an array, or a dictionary of file names" {
   expect glyph_list(names("A V A")) == Set<Glyph>.of(["A", "V"])
@@ -53,8 +53,14 @@ test "kerning is read pair by pair" {
     ("T", dict([])),
   ]))
 
-  expect file.kerning == kerning_of(["A / V / -80", "A / W / -60", "A / A / 0", "V / A / -75"])
+  expect file.entries == entries_of(["A / V / -80", "A / W / -60", "A / A / 0", "V / A / -75"])
   expect file.lefts.keys() == ["A", "V", "T"]
+}
+
+test "kerning may name classes" {
+  row = dict([("public.kern2.V", :integer(-80)), ("Y", :integer(-100))])
+  expect kerning_file(dict([("public.kern1.A", row)])).entries
+    == entries_of(["public.kern1.A / public.kern2.V / -80", "public.kern1.A / Y / -100"])
 }
 
 test "every fault in the kerning is reported" {
@@ -64,18 +70,19 @@ test "every fault in the kerning is reported" {
     ("W", :real(F64.infinity())),
     ("Y", :integer(-80)),
     ("Y", :integer(-8)),
-    ("public.kern2.O", :integer(-10)),
+    ("public.kern1.O", :integer(-10)),
   ])
-  value = dict([("A", row), ("F", :integer(3)), ("A", dict([]))])
+  value = dict([("A", row), ("F", :integer(3)), ("A", dict([])), ("public.kern2.O", dict([]))])
 
   expect problems(() => { _ = kerning_file(value) }) == [
     "A T: expected a number, but found a string",
     "A V: expected a number, but found a Boolean",
     "A W: Infinity isn't a finite number",
     "A, key 5: Y is listed more than once",
-    "A, key 6: public.kern2.O names a class, and only separate glyphs are read",
+    "A, key 6: public.kern1.O is a class for the other side of a pair",
     "F: expected a dictionary, but found a number",
     "key 3: A is listed more than once",
+    "key 4: public.kern2.O is a class for the other side of a pair",
   ]
   expect problems(() => { _ = kerning_file(names("A")) })
     == ["top level: expected a dictionary, but found an array"]
@@ -86,7 +93,7 @@ test "whatever Python returns is refused, or else read without losing a pair" (v
   _ = problems(() => { _ = group_list(value) })
   file = kerning_file(value) catch _ { return }
   :dict(rows) = value else panic("only a dictionary is accepted")
-  expect file.kerning.pairs.size
+  expect file.entries.size
     == rows.sum(row => if row.value is :dict(cells) { cells.size } else { 1 })
 }
 

@@ -8,10 +8,11 @@ import io
 import system
 import ./classes { GivenClasses }
 import ./condense { condense }
+import ./flatten { flatten }
 import ./font
 import ./groups { Group, classes_in }
 import ./input
-import ./kerning { Glyph, Kerning, Pair }
+import ./kerning { Glyph, Pair }
 import ./output
 import ./plists
 import ./report
@@ -19,35 +20,54 @@ import ./savings { every_class_shortens }
 import ./slips
 import ./ufo
 
-// Nothing is saved unless every glyph in the file that --kerning names is in the one that --glyphs
-// names.
+// The groups are those in the file that --groups names, or else in groups.plist. They're only taken
+// to be empty if there's no such option and no such file.
+claim before input.group_list(groups) {
+  any cli.read<Options>(_, _, _, _, _) returned options {
+    (any plists.Plists.read(_, name) returned :ok(found) {
+      name == (options.groups else "groups.plist") and identical(groups, found)
+    })
+      or (options.groups is none
+        and grants.Readable.exists(name: "groups.plist") returned false
+        and ufo.entries(groups).is_empty())
+  }
+}
+
+// Nothing is saved unless every name in the file that --kerning names is a glyph in the one that
+// --glyphs names, or a class in the groups.
 claim before output.save(_, _, _, _) {
   any cli.read<Options>(_, _, _, _, _) returned options {
     any plists.Plists.read(_, kerning_name) returned :ok(kerning) {
       kerning_name == options.kerning
         and any plists.Plists.read(_, glyphs_name) returned :ok(glyphs) {
-          glyphs_name == options.glyphs and ufo.has_every_glyph(glyphs, kerning)
+          glyphs_name == options.glyphs and any input.group_list(groups) returned _ {
+            ufo.has_every_name(glyphs, groups, kerning)
+          }
         }
     }
   }
 }
 
-// The table that's saved spaces every pair as the file that --kerning names does.
+// The table that's saved spaces every pair as the groups and the file that --kerning names do.
 claim before output.save(_, _, condensed, _) {
   any cli.read<Options>(_, _, _, _, _) returned options {
     any plists.Plists.read(_, name) returned :ok(kerning) {
       name == options.kerning
         and ufo.is_kerning(kerning)
-        and every pair: Pair { condensed.spacing(pair) == ufo.flat_spacing(kerning, pair) }
+        and any input.group_list(groups) returned _ {
+          every pair: Pair {
+            condensed.spacing(pair) == ufo.spacing(groups, kerning, pair)
+          }
+        }
     }
   }
 }
 
 // Each of its classes has passed the check that it shortens the table, against that same spacing.
 claim before output.save(_, _, condensed, _) {
-  any input.kerning_file(_) returned file {
-    every_class_shortens(file.kerning, condensed)
-      and every pair: Pair { file.kerning.spacing(pair) == condensed.spacing(pair) }
+  any flatten(_, _) returned kerning {
+    every_class_shortens(kerning, condensed)
+      and every pair: Pair { kerning.spacing(pair) == condensed.spacing(pair) }
   }
 }
 
@@ -127,16 +147,21 @@ fn read_groups(sandbox: grants.Readable, options: Options, glyphs: Set<Glyph>) -
   groups
 }
 
-fn read_kerning(sandbox: grants.Readable, options: Options, glyphs: Set<Glyph>) -> Kerning {
+fn read_kerning(
+  sandbox: grants.Readable,
+  options: Options,
+  glyphs: Set<Glyph>,
+  groups: [Group],
+) -> input.KerningFile {
   file = input.kerning_file(read_plist(sandbox, options.kerning)) catch input.Invalid(e) {
     fail faults_in(options.kerning, e.problems)
   }
 
-  font.confirm_glyphs(file, glyphs) catch missing {
+  font.confirm_names(file, glyphs, groups) catch missing {
     fail faults_in(options.kerning, report.missing_lines(missing))
   }
 
-  file.kerning
+  file
 }
 
 fn run(options: Options) {
@@ -147,13 +172,15 @@ fn run(options: Options) {
   sandbox = grants.readable(folder)
   glyphs = read_glyphs(sandbox, options)
   groups = read_groups(sandbox, options, glyphs)
-  _ = classes_in(groups) catch overlaps {
+  given = classes_in(groups) catch overlaps {
     fail faults_in(options.groups_name(), report.overlap_lines(overlaps))
   }
 
-  kerning = read_kerning(sandbox, options, glyphs)
+  file = read_kerning(sandbox, options, glyphs, groups)
+  kerning = flatten(file, given)
   condensed = condense(kerning)
-  var lines = report.summary(kerning, condensed) + report.slip_lines(slips.find(kerning, condensed))
+  var lines =
+    report.summary(file.entries.size, condensed) + report.slip_lines(slips.find(kerning, condensed))
 
   if not options.dry_run {
     destination = "{options.folder.text().trim_suffix("/")}/{options.out}"

@@ -110,6 +110,31 @@ test "faulty groups are reported, and nothing is written" with scenarios {
   })
 }
 
+test "kerning that names a class is spaced by it, if it's defined and on that side" with scenarios {
+  with_font(() => {
+    row = dict([("V", :integer(-80)), ("W", :integer(-80))])
+    kerning = dict([("public.kern1.A", row), ("Agrave", dict([("W", :integer(80))]))])
+    scenarios.write_file("font/kerning.plist", encoded(kerning))
+    expect run_command("--folder font") == CommandResult {
+      exit_code: 1,
+      stderr: "kernclass: kerning.plist: public.kern1.A isn't in the groups (2 pairs)\n",
+    }
+
+    groups = dict([("public.kern1.A", names("A Aacute Agrave"))])
+    scenarios.write_file("font/groups.plist", encoded(groups))
+    expect run_command("--folder font --dry-run")
+      == CommandResult { stdout: findings.replace("read:     6", "read:     3") }
+
+    scenarios.write_file("font/kerning.plist", encoded(dict([
+      ("V", dict([("public.kern1.A", :integer(1))])),
+    ])))
+    refused = run_command("--folder font")
+    expect refused.exit_code == 1
+      and refused.stderr.contains("public.kern1.A is a class for the other")
+    expect not has_output()
+  })
+}
+
 test "a file that --groups names must exist, and is read in place of groups.plist" with scenarios {
   with_font(() => {
     expect run_command("--folder font --groups groups.plist").exit_code == 2

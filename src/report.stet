@@ -1,12 +1,12 @@
 // Words what the command found.
 import ./class_table { ClassTable, Term }
 import ./classes { Classes }
-import ./font { MissingGlyphs, MissingMembers }
+import ./font { MissingMembers, MissingNames }
 import ./groups { Overlaps }
-import ./kerning { Kerning }
+import ./kerning { is_class_key }
 import ./slips { Slip }
 
-pub fn summary(kerning: Kerning, condensed: ClassTable) -> List<Text> {
+pub fn summary(entries_read: Int, condensed: ClassTable) -> List<Text> {
   exception_count = condensed.entries.count((rule, _) => {
     is_singled_out(rule.left, condensed.left) or is_singled_out(rule.right, condensed.right)
   })
@@ -14,7 +14,7 @@ pub fn summary(kerning: Kerning, condensed: ClassTable) -> List<Text> {
   exceptions = exception_count.with_noun("exception", "exceptions")
 
   [
-    "Pairs read:     {kerning.pairs.size.with_commas()}",
+    "Pairs read:     {entries_read.with_commas()}",
     "Entries:        {condensed.entries.size.with_commas()}, including {exceptions}",
     "Left classes:   {condensed.left.members.size.with_commas()}",
     "Right classes:  {condensed.right.members.size.with_commas()}",
@@ -38,9 +38,10 @@ pub fn slip_lines(found: [Slip]) -> List<Text> {
   lines
 }
 
-pub fn missing_lines(missing: MissingGlyphs) -> List<Text> {
-  missing.pair_counts.map((glyph, count) => {
-    "{glyph} isn't in the glyph list ({count.with_noun("pair", "pairs")})"
+pub fn missing_lines(missing: MissingNames) -> List<Text> {
+  missing.entry_counts.map((name, count) => {
+    list = if is_class_key(name) { "the groups" } else { "the glyph list" }
+    "{name} isn't in {list} ({count.with_noun("pair", "pairs")})"
   })
 }
 

@@ -39,11 +39,6 @@ pub spec fn number_at(rows: [Entry], left: Str, right: Str) -> Spacing? {
   number_in(entries(row), right)
 }
 
-// A pair's spacing in kerning that has no classes.
-pub spec fn flat_spacing(kerning: Value, pair: Pair) -> Spacing {
-  number_at(entries(kerning), pair.left, pair.right) else :whole(0)
-}
-
 // Whether this entry of groups.plist is a class on the prefix's side, and has the glyph.
 pub spec fn is_member(group: Entry, prefix: Str, glyph: Str) -> Bool {
   group.key is :text(key)
@@ -94,16 +89,23 @@ pub spec fn has_glyph(glyph_list: Value, name: Str) -> Bool {
   }
 }
 
-pub spec fn has_every_glyph(glyph_list: Value, kerning: Value) -> Bool {
+// Each name in the kerning is a glyph in the list or a class in the groups.
+pub spec fn has_every_name(glyph_list: Value, groups: Value, kerning: Value) -> Bool {
   every name: Text {
-    if names(entries(kerning), name) { has_glyph(glyph_list, name) }
+    if names(entries(kerning), name) {
+      has_glyph(glyph_list, name)
+        or (is_class_name(name) and lookup(entries(groups), name) is not none)
+    }
   }
+}
+
+pub spec fn is_class_name(name: Str) -> Bool {
+  name.starts_with("public.kern1.") or name.starts_with("public.kern2.")
 }
 
 pub spec fn is_glyph_name(name: Str) -> Bool {
   not name.is_empty()
-    and not name.starts_with("public.kern1.")
-    and not name.starts_with("public.kern2.")
+    and not is_class_name(name)
     and every c in name.chars { Int(c) >= 0x20 and not (0x7f <= Int(c) <= 0x9f) }
 }
 
@@ -117,23 +119,27 @@ pub spec fn is_glyph_list(value: Value) -> Bool {
   }
 }
 
-// Kerning that has only separate pairs, each with one finite number.
+// Kerning that has one finite number for each entry, and each class on its own side.
 pub spec fn is_kerning(value: Value) -> Bool { value is :dict(rows) and are_rows(rows) }
 
 pub spec fn are_rows(rows: [Entry]) -> Bool {
   every at, row in rows {
-    is_new_name(rows[..at], row.key) and row.value is :dict(cells) and are_cells(cells)
+    is_new_key(rows[..at], row.key, "public.kern1.")
+      and row.value is :dict(cells)
+      and are_cells(cells)
   }
 }
 
 pub spec fn are_cells(cells: [Entry]) -> Bool {
   every at, cell in cells {
-    is_new_name(cells[..at], cell.key) and number(cell.value) is not none
+    is_new_key(cells[..at], cell.key, "public.kern2.") and number(cell.value) is not none
   }
 }
 
-pub spec fn is_new_name(earlier: [Entry], key: Value) -> Bool {
-  key is :text(name) and is_glyph_name(name) and lookup(earlier, name) is none
+pub spec fn is_new_key(earlier: [Entry], key: Value, prefix: Str) -> Bool {
+  key is :text(name)
+    and (is_glyph_name(name) or name.starts_with(prefix))
+    and lookup(earlier, name) is none
 }
 
 // `==` doesn't tell 0.0 from -0.0, so it takes a proof that equal values mean the same.
