@@ -27,7 +27,7 @@ pub fn ClassTable.spacing(self, pair: Pair) -> Spacing {
     else unkerned
 }
 
-fn class_or_glyph(classes: Classes, glyph: Glyph) -> Term {
+pub fn class_or_glyph(classes: Classes, glyph: Glyph) -> Term {
   if classes.class_of.get(glyph) is some(class) { :class(class) } else { :glyph(glyph) }
 }
 

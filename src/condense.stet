@@ -1,30 +1,28 @@
 // Turns separate pairs into a table with classes. The search only proposes classes and entries, and
 // ClassTable.of keeps the spacing whatever it proposes.
 import ./block { Block }
-import ./class_table { ClassTable, Rule, Term }
-import ./classes { ClassName, Classes }
+import ./class_table { ClassTable, Rule, class_or_glyph }
+import ./classes { ClassName, Classes, GivenClasses }
 import ./grid { Grid, Grouping, Groups, Side }
 import ./kerning { Kerning, Pair, Spacing, unkerned }
 import ./likeness
-import ./savings { every_class_shortens }
+import ./savings { every_new_class_shortens }
 
-pub fn condense(kerning: Kerning) -> ClassTable {
+pub fn condense(kerning: Kerning, given: GivenClasses = GivenClasses {}) -> ClassTable {
   claim every pair: Pair { result.spacing(pair) == kerning.spacing(pair) }
 
   // This holds because it's checked below. The search is only tested.
-  claim every_class_shortens(kerning, result)
+  claim every_new_class_shortens(kerning, result, given)
 
-  grid = Grid.of(kerning)
+  grid = Grid.of(kerning, given)
   grouping = best_grouping(grid)
-  condensed = ClassTable.of(
-    kerning,
-    classes_of(grid.left, grouping.left),
-    classes_of(grid.right, grouping.right),
-    planned_entries(grid, grouping),
-  )
+  left = classes_of(grid.left, grouping.left, given.left)
+  right = classes_of(grid.right, grouping.right, given.right)
+  entries = planned_entries(grid, grouping, left, right)
+  condensed = ClassTable.of(kerning, left, right, entries)
 
-  if not every_class_shortens(kerning, condensed) {
-    panic("the search keeps only classes that shorten the table")
+  if not every_new_class_shortens(kerning, condensed, given) {
+    panic("the search forms only classes that shorten the table")
   }
 
   condensed
@@ -51,10 +49,13 @@ fn best_grouping(grid: Grid) -> Grouping {
   }
 }
 
-fn classes_of(side: Side, groups: Groups) -> Classes {
-  var classes = Classes.new()
-  for glyphs in groups.members {
-    :class(class) = term_for(side, glyphs) else continue
+// Adds the groups to the designer's classes. Their glyphs are in order of name.
+fn classes_of(side: Side, groups: Groups, given: Classes) -> Classes {
+  var classes = copy given
+  formed = groups.members[side.given.size..].filter(glyphs => glyphs.size > 1)
+  wanted = Set.of(formed.map(glyphs => shortest_name(side, glyphs)))
+  for glyphs in formed {
+    class = free_name(shortest_name(side, glyphs), given, wanted)
     for glyph in glyphs {
       if not classes.add(side.names[glyph], class) { panic("a glyph is in only one group") }
     }
@@ -64,24 +65,47 @@ fn classes_of(side: Side, groups: Groups) -> Classes {
 }
 
 // A class takes its shortest name, which is usually the letter without an accent.
-fn term_for(side: Side, glyphs: [Size]) -> Term {
+fn shortest_name(side: Side, glyphs: [Size]) -> ClassName {
   shortest = glyphs.min_by(glyph => side.names[glyph].char_count()) else panic("no group is empty")
-  if glyphs.size == 1 { :glyph(side.names[shortest]) } else { :class(side.names[shortest]) }
+  side.names[shortest]
+}
+
+// Numbers a name that the designer has taken, passing over those that other new classes want.
+fn free_name(name: Str, given: Classes, wanted: Set<ClassName>) -> ClassName {
+  if not given.members.has(name) { return name }
+
+  var number = 2
+  loop {
+    numbered = "{name}_{number}"
+    if not given.members.has(numbered) and not wanted.has(numbered) { return numbered }
+    number += 1
+  }
 }
 
 // Leaves out the exceptions for single pairs, which ClassTable.of adds.
-fn planned_entries(grid: Grid, grouping: Grouping) -> Map<Rule, Spacing> {
+fn planned_entries(
+  grid: Grid,
+  grouping: Grouping,
+  left: Classes,
+  right: Classes,
+) -> Map<Rule, Spacing> {
   var entries = Map<Rule, Spacing>()
   for glyphs in grouping.left.members {
-    grid.left.each_block(glyphs, grouping.right, block => add_block(edit entries, grid, block))
+    grid.left.each_block(glyphs, grouping.right, block => {
+      whole = Rule {
+        left: class_or_glyph(left, grid.left.names[block.rows[0]]),
+        right: class_or_glyph(right, grid.right.names[block.columns[0]]),
+      }
+
+      add_block(edit entries, grid, block, whole)
+    })
   }
 
   entries
 }
 
-fn add_block(edit entries: Map<Rule, Spacing>, grid: Grid, block: Block) {
+fn add_block(edit entries: Map<Rule, Spacing>, grid: Grid, block: Block, whole: Rule) {
   plan = block.plan()
-  whole = Rule { left: term_for(grid.left, block.rows), right: term_for(grid.right, block.columns) }
   if plan.base != unkerned { entries[whole] = plan.base }
   for (glyph, spacing) in plan.lines {
     rule = match plan.direction {

@@ -1,5 +1,6 @@
 import random
-import ./helpers { Sample, glyph_count, kerning_of, pair_at }
+import ./class_table { Term }
+import ./helpers { Sample, given_of, glyph_count, kerning_of, pair_at }
 
 fn shown(term: Term) -> Text {
   match term {
@@ -8,8 +9,8 @@ fn shown(term: Term) -> Text {
   }
 }
 
-fn entries_for(lines: [Str]) -> List<Text> {
-  entries = condense(kerning_of(lines)).entries
+fn entries_for(lines: [Str], groups: [Str] = []) -> List<Text> {
+  entries = condense(kerning_of(lines), given_of(groups)).entries
   entries.map((rule, spacing) => "{shown(rule.left)} {shown(rule.right)} {spacing}").sorted()
 }
 
@@ -44,6 +45,35 @@ test "two families that agree on most glyphs, but not on most classes, stay apar
 test "no class is formed where none would help" {
   expect entries_for(["A / V / -80", "T / o / -80", "H / H / 0"]) == ["A V -80", "T o -80"]
   expect entries_for([]).is_empty()
+}
+
+fn left_classes_for(lines: [Str], groups: [Str]) -> List<Text> {
+  members = condense(kerning_of(lines), given_of(groups)).left.members
+  members.map((class, glyphs) => "{class}: {glyphs.join(" ")}").sorted()
+}
+
+test "a given class keeps its name and its order, even if it saves nothing" {
+  lines: List<Str> = ["A / V / -80", "L / T / -70"]
+  groups: List<Str> = ["public.kern1.odd: L H A", "public.kern1.spare:"]
+  expect left_classes_for(lines, groups) == ["odd: L H A", "spare: "]
+  expect entries_for(lines, groups) == ["A V -80", "L T -70"]
+}
+
+test "given classes that are alike aren't merged" {
+  expect entries_for(
+    ["A Aacute L Lacute / V / -80"],
+    ["public.kern1.A: A Aacute", "public.kern1.L: L Lacute"],
+  ) == ["@A V -80", "@L V -80"]
+}
+
+test "a name that's taken on that side is numbered" {
+  lines: List<Str> = ["T Tcaron / o / -60"]
+  expect left_classes_for(lines, ["public.kern2.T:"]) == ["T: T Tcaron"]
+  expect left_classes_for(lines, ["public.kern1.T:"]) == ["T: ", "T_2: T Tcaron"]
+  expect left_classes_for(lines, ["public.kern1.T: F", "public.kern1.T_2: P"])
+    == ["T: F", "T_2: P", "T_3: T Tcaron"]
+  expect left_classes_for(lines + ["T_2 T_2.sc / a / -5"], ["public.kern1.T: F"])
+    == ["T: F", "T_2: T_2 T_2.sc", "T_3: T Tcaron"]
 }
 
 test "the table is as long as the search measured, and no longer than the pairs" (sample: Sample) {
@@ -134,5 +164,5 @@ test "every class of a larger and noisier font shortens its table" (seed: u64, n
   }
 
   kerning = Kerning { pairs }
-  expect every_class_shortens(kerning, condense(kerning))
+  expect every_new_class_shortens(kerning, condense(kerning), GivenClasses {})
 }

@@ -1,25 +1,29 @@
 // The kerning with its glyphs numbered, which is the form that the search for classes works on.
 import ./block { Block, Cell }
+import ./classes { ClassName, Classes, GivenClasses }
 import ./kerning { Glyph, Kerning, Pair, unkerned }
 
 // The kerning as seen from one side of the pairs, with that side's glyphs as the rows. Glyphs are
 // numbered in order of name, so the order of the designer's files makes no difference.
-pub data Side { names: List<Glyph>, rows: List<List<Cell>> }
+pub data Side { names: List<Glyph>, rows: List<List<Cell>>, given: List<GivenClass> }
 
-// Glyphs that aren't kerned on a side are left out of it.
+// One of the designer's classes, with the glyphs that she put in it.
+pub data GivenClass { name: ClassName, glyphs: List<Size> }
+
+// Glyphs that aren't kerned on a side are left out of it, unless she put them in a class there.
 pub data Grid { left: Side, right: Side }
 
-pub fn Grid.of(kerning: Kerning) -> Grid {
+pub fn Grid.of(kerning: Kerning, given: GivenClasses = GivenClasses {}) -> Grid {
   pairs = kerning.pairs.filter((_, spacing) => spacing != unkerned).into_list()
-  lefts = numbered(pairs.map(((pair, _)) => pair.left))
-  rights = numbered(pairs.map(((pair, _)) => pair.right))
+  lefts = numbered(pairs.map(((pair, _)) => pair.left) + given.left.class_of.keys())
+  rights = numbered(pairs.map(((pair, _)) => pair.right) + given.right.class_of.keys())
   cells = pairs.map(((pair, spacing)) => {
     Cell { row: lefts[pair.left], column: rights[pair.right], spacing }
   })
 
   flipped = cells.map(cell => Cell { ..cell, row: cell.column, column: cell.row })
 
-  Grid { left: Side.of(lefts.keys(), cells), right: Side.of(rights.keys(), flipped) }
+  Grid { left: Side.of(lefts, cells, given.left), right: Side.of(rights, flipped, given.right) }
 }
 
 fn numbered(names: [Glyph]) -> Map<Glyph, Size> {
@@ -28,14 +32,26 @@ fn numbered(names: [Glyph]) -> Map<Glyph, Size> {
   numbers
 }
 
-fn Side.of(take names: List<Glyph>, cells: [Cell]) -> Side {
-  var rows = List.filled(names.size, List<Cell>())
+fn Side.of(numbers: Map<Glyph, Size>, cells: [Cell], classes: Classes) -> Side {
+  var rows = List.filled(numbers.size, List<Cell>())
   for cell in cells { rows[cell.row].push(cell) }
   for edit row in rows { row.sort_by_int(cell => cell.column) }
-  Side { names, rows }
+  given = classes.members.keys().sorted().map(name => GivenClass {
+    name,
+    glyphs: classes.members[name].map(glyph => numbers[glyph]).sorted(),
+  })
+
+  Side { names: numbers.keys(), rows, given }
 }
 
-// Divides up all of a side's glyphs. A group of two or more is a class.
+// The glyphs that are in none of the designer's classes.
+pub fn Side.classless(self) -> List<Size> {
+  classed = Set.of(@given.flat_map(class => class.glyphs))
+  List<Size>.filled_by(@names.size, glyph => glyph).filter(glyph => not classed.has(glyph))
+}
+
+// Divides up all of a side's glyphs. The side's given classes come first, in their order. Any other
+// group of two or more is a new class.
 pub type Groups { pub readonly members: List<List<Size>>, pub readonly group_of: List<Size> }
 
 pub fn Groups.of(take members: List<List<Size>>) -> Groups {
@@ -76,8 +92,8 @@ pub fn Grid.length(self, grouping: Grouping) -> Int {
   grouping.left.members.sum(glyphs => @left.length(glyphs, grouping.right))
 }
 
-// Breaks up every class that doesn't shorten the table. Breaking one up can change what a class on
-// the other side saves, so this goes on until all that are left are worth keeping.
+// Breaks up every new class that doesn't shorten the table. Breaking one up can change what a class
+// on the other side saves, so this goes on until all that are left are worth keeping.
 pub fn Grid.prune(self, edit grouping: Grouping) {
   loop {
     left_changed = @left.prune(edit grouping.left, grouping.right)
@@ -88,8 +104,8 @@ pub fn Grid.prune(self, edit grouping: Grouping) {
 
 // Returns whether it broke up any class.
 fn Side.prune(self, edit groups: Groups, others: Groups) -> Bool {
-  var kept = List<List<Size>>()
-  for glyphs in groups.members {
+  var kept = copy groups.members[..@given.size]
+  for glyphs in groups.members[@given.size..] {
     if glyphs.size > 1 and @is_shorter_as_class(glyphs, others) {
       kept.push(glyphs)
     } else {

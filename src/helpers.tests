@@ -1,5 +1,6 @@
 // Short ways to write property lists and kerning in tests.
-import ./groups { Group }
+import ./classes { GivenClasses }
+import ./groups { Group, classes_in }
 import ./input { Keys }
 import ./kerning { Glyph, Kerning, Pair, Spacing }
 import ./plists { Entry, Value }
@@ -36,6 +37,10 @@ pub fn groups_of(lines: [Str]) -> List<Group> {
     (name, some(glyphs)) = line.cut(':') else panic("a group's name ends with a colon")
     Group { name, glyphs: glyphs.words().map(glyph => Glyph(glyph)) }
   })
+}
+
+pub fn given_of(lines: [Str]) -> GivenClasses {
+  classes_in(groups_of(lines)) catch _ { panic("a test's classes don't overlap") }
 }
 
 // A made-up font, whose glyphs each follow one of three patterns, apart from some stray pairs.

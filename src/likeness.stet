@@ -11,7 +11,8 @@ data Family { habits: List<Habit>, glyphs: List<Size> }
 
 // Groups only the glyphs that have exactly the same pairs.
 pub fn group_identical(side: Side, other_side: Side) -> Groups {
-  Groups.of(families_of(side, other_side.ungrouped()).map(family => family.glyphs))
+  families = families_of(side, other_side.ungrouped())
+  Groups.of(side.given.map(class => class.glyphs) + families.map(family => family.glyphs))
 }
 
 // Groups a side's glyphs, given the groups on the other side. Each family joins the closest of the
@@ -31,7 +32,7 @@ pub fn group(side: Side, others: Groups) -> Groups {
   }
 
   for edit glyphs in members { glyphs.sort() }
-  Groups.of(members)
+  Groups.of(side.given.map(class => class.glyphs) + members)
 }
 
 // Joining replaces the family's own entries with an exception for each glyph and each difference.
@@ -43,7 +44,7 @@ fn may_join(family: Family, shared: Int, differences: Int) -> Bool {
 
 fn families_of(side: Side, others: Groups) -> List<Family> {
   var by_habits = Map<List<Habit>, List<Size>>(), loners = List<Family>()
-  for glyph in 0..side.rows.size {
+  for glyph in side.classless() {
     habits = habits_of(side, glyph, others)
     if habits.is_empty() {
       loners.push(Family { habits, glyphs: [glyph] })

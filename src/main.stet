@@ -1,5 +1,5 @@
 // kernclass --folder FOLDER [--kerning FILE] [--glyphs FILE] [--groups FILE] [--out NAME]
-//    [--dry-run]
+//    [--regroup] [--dry-run]
 //
 // Condenses a font's kerning pairs into classes and exceptions, and points out likely slips.
 import cli
@@ -16,7 +16,7 @@ import ./kerning { Glyph, Pair }
 import ./output
 import ./plists
 import ./report
-import ./savings { every_class_shortens }
+import ./savings { every_new_class_shortens }
 import ./slips
 import ./ufo
 
@@ -63,10 +63,11 @@ claim before output.save(_, _, condensed, _) {
   }
 }
 
-// Each of its classes has passed the check that it shortens the table, against that same spacing.
+// Each of its new classes has passed the check that it shortens the table, against that same
+// spacing.
 claim before output.save(_, _, condensed, _) {
-  any flatten(_, _) returned kerning {
-    every_class_shortens(kerning, condensed)
+  any condense(kerning, given) returned _ {
+    every_new_class_shortens(kerning, condensed, given)
       and every pair: Pair { kerning.spacing(pair) == condensed.spacing(pair) }
   }
 }
@@ -88,6 +89,7 @@ data Options {
   glyphs: InnerPath = "glyphs.plist",  // the glyph list, inside FOLDER
   groups: InnerPath?,  // the groups, inside FOLDER (default: groups.plist, if there is one)
   out: FolderName = "classes",  // the new folder to make inside FOLDER
+  regroup: Bool,  // use the font's classes only to learn the spacing
   dry_run: Bool,  // report, but write nothing
 }
 
@@ -172,13 +174,14 @@ fn run(options: Options) {
   sandbox = grants.readable(folder)
   glyphs = read_glyphs(sandbox, options)
   groups = read_groups(sandbox, options, glyphs)
-  given = classes_in(groups) catch overlaps {
+  classes = classes_in(groups) catch overlaps {
     fail faults_in(options.groups_name(), report.overlap_lines(overlaps))
   }
 
   file = read_kerning(sandbox, options, glyphs, groups)
-  kerning = flatten(file, given)
-  condensed = condense(kerning)
+  kerning = flatten(file, classes)
+  given = if options.regroup { GivenClasses {} } else { classes }
+  condensed = condense(kerning, given)
   var lines =
     report.summary(file.entries.size, condensed) + report.slip_lines(slips.find(kerning, condensed))
 

@@ -135,6 +135,22 @@ test "kerning that names a class is spaced by it, if it's defined and on that si
   })
 }
 
+test "my classes are kept unless I regroup, and my other groups always are" with scenarios {
+  mine = ("public.kern1.mine", names("Agrave Aacute A"))
+  other = ("capitals", names("W A W"))
+  formed = ("public.kern2.V", names("V W"))
+  (option, written) = each(
+    ("", dict([other, mine, formed])),
+    (" --regroup", dict([other, ("public.kern1.A", names("A Aacute Agrave")), formed])),
+  )
+
+  with_font(() => {
+    scenarios.write_file("font/groups.plist", encoded(dict([mine, other])))
+    expect run_command("--folder font{option}").exit_code == 0
+    expect scenarios.read_file_bytes("font/classes/groups.plist") == encoded(written)
+  })
+}
+
 test "a file that --groups names must exist, and is read in place of groups.plist" with scenarios {
   with_font(() => {
     expect run_command("--folder font --groups groups.plist").exit_code == 2

@@ -1,19 +1,29 @@
-// Checks that each class of a finished table shortens it. This shares no code with the search, so
-// that a mistake in how the search measures a table can't be made here too.
+// Checks that each new class of a finished table shortens it. This shares no code with the search,
+// so that a mistake in how the search measures a table can't be made here too.
 import ./class_table { ClassTable }
-import ./classes { ClassName }
+import ./classes { ClassName, GivenClasses }
 import ./kerning { Glyph, Kerning, Spacing, unkerned }
 
 type Position = left | right
 
-// Whether the table would be longer without any one of its classes, and also with none at all.
-pub fn every_class_shortens(kerning: Kerning, condensed: ClassTable) -> Bool {
-  if condensed.left.members.is_empty() and condensed.right.members.is_empty() { return true }
+// Whether the table would be longer without any one of the classes that the designer didn't give,
+// and also with no classes at all.
+pub fn every_new_class_shortens(
+  kerning: Kerning,
+  condensed: ClassTable,
+  given: GivenClasses,
+) -> Bool {
+  if condensed.left.members.all((class, _) => given.left.members.has(class))
+      and condensed.right.members.all((class, _) => given.right.members.has(class)) {
+    return true
+  }
 
   condensed.entries.size < kerning.pairs.count((_, spacing) => spacing != unkerned)
-    and Position.all.all(
-      position => savings(kerning, condensed, position).all((_, saved) => saved > 0)
-    )
+    and Position.all.all(position => {
+      exempt = if position == :left { given.left } else { given.right }
+      savings(kerning, condensed, position)
+        .all((class, saved) => saved > 0 or exempt.members.has(class))
+    })
 }
 
 // For each class on one side, returns how much longer the table would be if that class were broken

@@ -14,13 +14,20 @@ fn classes_of(lists: [Str]) -> Classes {
   classes
 }
 
-fn accepts(lines: [Str], lefts: [Str], rights: [Str], proposed: [(Term, Term)]) -> Bool {
+fn accepts(
+  lines: [Str],
+  lefts: [Str],
+  rights: [Str],
+  proposed: [(Term, Term)],
+  given: GivenClasses = GivenClasses {},
+) -> Bool {
   kerning = kerning_of(lines)
   entries =
     Map<Rule, Spacing>.of(proposed, ((left, right)) => (Rule { left, right }, Spacing.whole(-80)))
-  every_class_shortens(
+  every_new_class_shortens(
     kerning,
     ClassTable.of(kerning, classes_of(lefts), classes_of(rights), entries),
+    given,
   )
 }
 
@@ -37,6 +44,16 @@ test "a class that's unused, has one glyph or breaks even is refused, even besid
   expect not accepts(lines, ["A Aacute", "H I"], [], good)
   expect not accepts(lines, ["A Aacute"], ["H I"], good)
   expect not accepts(lines, ["A Aacute", each("L", "L F")], [], good + [(:class("L"), :glyph("T"))])
+}
+
+test "only a class that the designer gave, on that side, needn't save anything" {
+  lines: List<Str> = ["A Aacute / V / -80"]
+  good = [(Term.class("A"), Term.glyph("V"))]
+  given = GivenClasses { left: classes_of(["H I"]) }
+  expect accepts(lines, ["H I"], [], [], given)
+  expect accepts(lines, ["A Aacute", "H I"], [], good, given)
+  expect not accepts(lines, ["A Aacute", "H I"], [], [], given)
+  expect not accepts(lines, ["A Aacute", "H I"], ["H I"], good, given)
 }
 
 test "two classes that save the same entry are refused" {
