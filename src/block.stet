@@ -20,11 +20,12 @@ pub data Plan {
   length: Int,                   // all the entries, including those for single pairs
 }
 
-// Returns the plan with the fewest entries.
+// Returns the plan with the fewest entries. A block that's only one glyph across has all of its
+// exceptions as lines, so that they can name that glyph's class if it has one to itself.
 pub fn Block.plan(self) -> Plan {
   by_rows = @plan_along(:rows)
   by_columns = @plan_along(:columns)
-  if by_columns.length < by_rows.length { by_columns } else { by_rows }
+  if by_columns.length < by_rows.length or @rows.size == 1 { by_columns } else { by_rows }
 }
 
 fn Block.plan_along(self, direction: Direction) -> Plan {
@@ -35,7 +36,8 @@ fn Block.plan_along(self, direction: Direction) -> Plan {
     commonest = tally.commonest()
     with_base = tally.size - tally.count(base)
     with_own = 1 + tally.size - tally.count(commonest)
-    if with_own < with_base { lines.push((glyph, commonest)) }
+    is_odd_pair = tally.size == 1 and commonest != base
+    if with_own < with_base or is_odd_pair { lines.push((glyph, commonest)) }
     length += min(with_own, with_base)
   }
 

@@ -29,6 +29,14 @@ test "a stray pair is written by itself" {
     == Plan { base: unkerned, direction: :rows, lines: [], length: 1 }
 }
 
+test "a block that's one glyph across has its exceptions as lines" {
+  lines: List<(Size, Spacing)> = [(1, unkerned)]
+  expect plan_of([[-80, 0, -80]])
+    == Plan { base: :whole(-80), direction: :columns, lines, length: 2 }
+  expect plan_of([[-80], [0], [-80]])
+    == Plan { base: :whole(-80), direction: :rows, lines, length: 2 }
+}
+
 // Tries every base, and for each row, no exception and every exception.
 fn fewest_by_rows(matrix: [List<Int>]) -> Int {
   var fewest = Int.max_value()

@@ -82,7 +82,7 @@ fn free_name(name: Str, given: Classes, wanted: Set<ClassName>) -> ClassName {
   }
 }
 
-// Leaves out the exceptions for single pairs, which ClassTable.of adds.
+// Leaves out the exceptions that the plans do, which ClassTable.of adds.
 fn planned_entries(
   grid: Grid,
   grouping: Grouping,

@@ -66,6 +66,24 @@ test "given classes that are alike aren't merged" {
   ) == ["@A V -80", "@L V -80"]
 }
 
+test "a class of one glyph stands for it in every entry" {
+  lines: List<Str> = [
+    "T / a aacute agrave / -80",
+    "T / agrave / -40",
+    "A Aacute Agrave / V / -70",
+    "Agrave / V / 0",
+    "T / V / 5",
+  ]
+  groups: List<Str> = [
+    "public.kern1.T: T",
+    "public.kern1.A: A Aacute Agrave",
+    "public.kern2.a: a aacute agrave",
+    "public.kern2.V: V",
+  ]
+  expect entries_for(lines, groups)
+    == ["@A @V -70", "@T @V 5", "@T @a -80", "@T agrave -40", "Agrave @V 0"]
+}
+
 test "a name that's taken on that side is numbered" {
   lines: List<Str> = ["T Tcaron / o / -60"]
   expect left_classes_for(lines, ["public.kern2.T:"]) == ["T: T Tcaron"]

@@ -1,6 +1,6 @@
 // Finds the lone exceptions that look like slips. A pair's neighbors are the pairs that it becomes
 // when one of its glyphs is swapped for another of the same class.
-import ./class_table { ClassTable }
+import ./class_table { ClassTable, Term }
 import ./classes { ClassName, Classes }
 import ./kerning { Glyph, Kerning, Pair, Spacing, unkerned }
 import ./tally { Tally }
@@ -29,7 +29,8 @@ pub fn find(kerning: Kerning, condensed: ClassTable) -> List<Slip> {
   var rows = Map<(Glyph, ClassName), Tally>(), columns = Map<(Glyph, ClassName), Tally>()
   var slips = List<Slip>()
   for rule, spacing in condensed.entries {
-    (:glyph(left), :glyph(right)) = (rule.left, rule.right) else continue
+    left = only_glyph(rule.left, condensed.left) else continue
+    right = only_glyph(rule.right, condensed.right) else continue
     row = line_through(edit rows, left, right, condensed.right, other => {
       kerning.spacing(Pair { left, right: other })
     })
@@ -44,6 +45,14 @@ pub fn find(kerning: Kerning, condensed: ClassTable) -> List<Slip> {
 
   slips.sort_by(slip => (Int(slip.cause), slip.pair.left[..], slip.pair.right[..]))
   slips
+}
+
+// Returns none if the term stands for more than one glyph.
+fn only_glyph(term: Term, classes: Classes) -> Glyph? {
+  match term {
+    :glyph(glyph) => glyph
+    :class(class) => if classes.members[class] is [glyph] { glyph } else { none }
+  }
 }
 
 // Tallies the pairs of `fixed` with each glyph in the class of `varied`, or with just that glyph.

@@ -1,9 +1,9 @@
 import ./class_table { Rule }
 import ./condense { condense }
-import ./helpers { Sample, glyph_count, kerning_of, pair_at }
+import ./helpers { Sample, given_of, glyph_count, kerning_of, pair_at }
 
-fn slips_in(kerning: Kerning) -> List<Text> {
-  find(kerning, condense(kerning)).map(slip => {
+fn slips_in(kerning: Kerning, groups: [Str] = []) -> List<Text> {
+  find(kerning, condense(kerning, given_of(groups))).map(slip => {
     "{slip.pair.left} {slip.pair.right} {slip.spacing} {slip.usual} {slip.cause}"
   })
 }
@@ -43,6 +43,12 @@ test "an exception that's repeated isn't a slip, and doesn't hide one" {
 
 test "one neighbor isn't enough to tell which pair is wrong" {
   expect slips_in(kerning_of(["A Aacute / T / -70", "A Aacute / V / -80", "A / V / 80"])).is_empty()
+}
+
+test "a slip is found in a given class, and against a class of one glyph" {
+  groups: List<Str> = ["public.kern1.A: A Aacute Agrave", "public.kern2.V: V"]
+  expect slips_in(kerning_of(["A Agrave / V / -80", "Aacute / V / 80"]), groups)
+    == ["Aacute V 80 -80 sign"]
 }
 
 fn classmates(classes: Classes, glyph: Glyph) -> List<Glyph> {
