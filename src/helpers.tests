@@ -43,6 +43,21 @@ pub fn given_of(lines: [Str]) -> GivenClasses {
   classes_in(groups_of(lines)) catch _ { panic("a test's classes don't overlap") }
 }
 
+pub fn groups_value(lines: [Str]) -> Value {
+  :dict(groups_of(lines)
+    .map(group => Entry { key: :text(group.name), value: names(group.glyphs.join(" ")) }))
+}
+
+pub fn kerning_value(lines: [Str]) -> Value {
+  var rows = Map<Text, List<Entry>>()
+  for keys, spacing in entries_of(lines) {
+    :whole(units) = spacing else panic("a line has a whole number")
+    rows.get_or_insert(keys.left, []).push(Entry { key: :text(keys.right), value: :integer(units) })
+  }
+
+  :dict(rows.map((left, cells) => Entry { key: :text(left), value: :dict(cells) }))
+}
+
 // A made-up font, whose glyphs each follow one of three patterns, apart from some stray pairs.
 pub const glyph_count = 7
 

@@ -182,8 +182,8 @@ fn run(options: Options) {
   kerning = flatten(file, classes)
   given = if options.regroup { GivenClasses {} } else { classes }
   condensed = condense(kerning, given)
-  var lines =
-    report.summary(file.entries.size, condensed) + report.slip_lines(slips.find(kerning, condensed))
+  var lines = report.summary(file.entries.size, condensed, given)
+    + report.slip_lines(slips.find(kerning, condensed))
 
   if not options.dry_run {
     destination = "{options.folder.text().trim_suffix("/")}/{options.out}"

@@ -1,7 +1,7 @@
 // These tests run main on a simulated machine, with a fake in place of Python.
 import server/scenarios { CommandResult, check_all_or_nothing, check_concurrent, run_command }
 import ./fake_plists { FakePlists, encoded }
-import ./helpers { dict, names }
+import ./helpers { dict, groups_value, kerning_value, names }
 import ./plists { Plists, Value }
 
 fn main_without_python() -> u8 {
@@ -122,7 +122,7 @@ test "kerning that names a class is spaced by it, if it's defined and on that si
 
     groups = dict([("public.kern1.A", names("A Aacute Agrave"))])
     scenarios.write_file("font/groups.plist", encoded(groups))
-    expect run_command("--folder font --dry-run")
+    expect run_command("--folder font --regroup --dry-run")
       == CommandResult { stdout: findings.replace("read:     6", "read:     3") }
 
     scenarios.write_file("font/kerning.plist", encoded(dict([
@@ -195,4 +195,93 @@ test "whatever fails, both files are written or neither is" with scenarios {
 
 test "two runs at once act as if one ran after the other" with scenarios {
   with_font(() => check_concurrent("--folder font", each("--folder font", "--folder font --out b")))
+}
+
+// Runs the scene on a font that has these glyphs, groups and kerning.
+fn with_classes(glyphs: Str, groups: [Str], lines: [Str], scene: fn()) {
+  glyph_file = encoded(names(glyphs))
+  groups_file = encoded(groups_value(groups))
+  kerning_file = encoded(kerning_value(lines))
+  files: List<(Str, [u8])> = [
+    ("font/glyphs.plist", glyph_file),
+    ("font/groups.plist", groups_file),
+    ("font/kerning.plist", kerning_file),
+  ]
+
+  scenarios.run(main_without_python, autostart: false, files: files, scene)
+}
+
+fn expect_report(command: Str, lines: [Str]) {
+  expect run_command(command) == CommandResult { stdout: lines.join("\n") + "\n" }
+}
+
+const wrote = "Wrote groups.plist and kerning.plist in font/classes"
+
+test "my exceptions that crossed are written afresh, in more entries" with scenarios {
+  groups: List<Str> = ["public.kern1.A: A Aacute Agrave", "public.kern2.V: V W Wacute Y"]
+  lines: List<Str> = [
+    "public.kern1.A / public.kern2.V / -80",
+    "public.kern1.A / Y / -100",
+    "Aacute / public.kern2.V / -40",
+  ]
+
+  with_classes("A Aacute Agrave V W Wacute Y", groups, lines, () => {
+    expect_report("--folder font", [
+      "Pairs read:     3",
+      "Entries:        4, including 3 exceptions",
+      "Left classes:   1, including 1 of yours",
+      "Right classes:  1, including 1 of yours",
+      "Possible slips: 0",
+      wrote,
+    ])
+  })
+}
+
+test "a new class is listed, under a name that I haven't taken" with scenarios {
+  lines: List<Str> = ["public.kern1.T public.kern1.P / A / -30", "T Tcaron / o / -60"]
+  with_classes("A F P T Tcaron o", [], lines, () => {
+    groups = groups_value(["public.kern1.T: F F", "public.kern1.P: P"])
+    scenarios.write_file("font/family/shared.plist", encoded(groups))
+    expect_report("--folder font --groups family/shared.plist --dry-run", [
+      "Pairs read:     4",
+      "Entries:        3, including 0 exceptions",
+      "Left classes:   3, including 2 of yours",
+      "  public.kern1.T_2 is new: T, Tcaron",
+      "Right classes:  0, including 0 of yours",
+      "Possible slips: 0",
+    ])
+  })
+}
+
+test "regrouping reports as if I had no classes" with scenarios {
+  groups: List<Str> = [
+    "public.kern1.one: A Aacute",
+    "public.kern1.two: Agrave",
+    "public.kern2.V: V W",
+  ]
+  lines: List<Str> = ["public.kern1.one public.kern1.two / public.kern2.V / -80"]
+  with_classes("A Aacute Agrave V W", groups, lines, () => {
+    expect_report("--folder font --regroup", [
+      "Pairs read:     2",
+      "Entries:        1, including 0 exceptions",
+      "Left classes:   1",
+      "Right classes:  1",
+      "Possible slips: 0",
+      wrote,
+    ])
+  })
+}
+
+test "an empty class is counted as mine, and another group isn't" with scenarios {
+  with_classes("A V W", ["public.kern1.spare:"], ["A / V W / -80"], () => {
+    expect run_command("--folder font --dry-run").stdout.lines()[2..5] == [
+      "Left classes:   1, including 1 of yours",
+      "Right classes:  1, including 0 of yours",
+      "  public.kern2.V is new: V, W",
+    ]
+
+    scenarios.write_file("font/groups.plist", encoded(groups_value(["capitals: A V"])))
+    expect run_command("--folder font --dry-run").stdout.lines()[2..4]
+      == ["Left classes:   0", "Right classes:  1"]
+  })
 }

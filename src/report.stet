@@ -1,12 +1,13 @@
 // Words what the command found.
+import printf
 import ./class_table { ClassTable, Term }
-import ./classes { Classes }
+import ./classes { Classes, GivenClasses }
 import ./font { MissingMembers, MissingNames }
 import ./groups { Overlaps }
-import ./kerning { is_class_key }
+import ./kerning { is_class_key, left_prefix, right_prefix }
 import ./slips { Slip }
 
-pub fn summary(entries_read: Int, condensed: ClassTable) -> List<Text> {
+pub fn summary(entries_read: Int, condensed: ClassTable, given: GivenClasses) -> List<Text> {
   exception_count = condensed.entries.count((rule, _) => {
     is_singled_out(rule.left, condensed.left) or is_singled_out(rule.right, condensed.right)
   })
@@ -16,10 +17,34 @@ pub fn summary(entries_read: Int, condensed: ClassTable) -> List<Text> {
   [
     "Pairs read:     {entries_read.with_commas()}",
     "Entries:        {condensed.entries.size.with_commas()}, including {exceptions}",
-    "Left classes:   {condensed.left.members.size.with_commas()}",
-    "Right classes:  {condensed.right.members.size.with_commas()}",
-  ]
+  ] + class_lines(condensed, given)
 }
+
+fn class_lines(condensed: ClassTable, given: GivenClasses) -> List<Text> {
+  left = "Left classes:   {condensed.left.members.size.with_commas()}"
+  right = "Right classes:  {condensed.right.members.size.with_commas()}"
+  if given.left.members.is_empty() and given.right.members.is_empty() { return [left, right] }
+
+  changes(left, condensed.left, given.left, left_prefix)
+    + changes(right, condensed.right, given.right, right_prefix)
+}
+
+// Counts the designer's classes on one side, and lists those that have grown or are new.
+fn changes(heading: Str, classes: Classes, given: Classes, prefix: Str) -> List<Text> {
+  var lines: List<Text> = ["{heading}, including {given.members.size.with_commas()} of yours"]
+  for class in classes.members.keys().sorted() {
+    added = classes.members[class].filter(glyph => not given.class_of.has(glyph)).sorted()
+    change = if given.members.has(class) { "gains" } else { "is new:" }
+    if not added.is_empty() {
+      lines.push("  {printable(prefix, class)} {change} {added.join(", ")}")
+    }
+  }
+
+  lines
+}
+
+// Unlike a glyph's name, a class's may hold a control character.
+fn printable(prefix: Str, class: Str) -> Text { printf.replace_control_chars("{prefix}{class}") }
 
 // An entry is an exception if it names a glyph that has a class.
 fn is_singled_out(term: Term, classes: Classes) -> Bool {
