@@ -52,16 +52,24 @@ fn best_grouping(grid: Grid) -> Grouping {
 // Adds the groups to the designer's classes. Their glyphs are in order of name.
 fn classes_of(side: Side, groups: Groups, given: Classes) -> Classes {
   var classes = copy given
+  for at, class in side.given {
+    newcomers = groups.members[at].filter(glyph => not given.class_of.has(side.names[glyph]))
+    add_all(edit classes, side, newcomers, class.name)
+  }
+
   formed = groups.members[side.given.size..].filter(glyphs => glyphs.size > 1)
   wanted = Set.of(formed.map(glyphs => shortest_name(side, glyphs)))
   for glyphs in formed {
-    class = free_name(shortest_name(side, glyphs), given, wanted)
-    for glyph in glyphs {
-      if not classes.add(side.names[glyph], class) { panic("a glyph is in only one group") }
-    }
+    add_all(edit classes, side, glyphs, free_name(shortest_name(side, glyphs), given, wanted))
   }
 
   classes
+}
+
+fn add_all(edit classes: Classes, side: Side, glyphs: [Size], class: ClassName) {
+  for glyph in glyphs {
+    if not classes.add(side.names[glyph], class) { panic("a glyph is in only one group") }
+  }
 }
 
 // A class takes its shortest name, which is usually the letter without an accent.

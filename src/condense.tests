@@ -84,6 +84,14 @@ test "a class of one glyph stands for it in every entry" {
     == ["@A @V -70", "@T @V 5", "@T @a -80", "@T agrave -40", "Agrave @V 0"]
 }
 
+test "a kerned glyph that's spaced like a whole class joins it, last and sorted" {
+  lines: List<Str> = ["Atilde Agrave Aacute A / V W / -80", "H / V / 0"]
+  expect left_classes_for(lines, ["public.kern1.mine: Atilde Aacute", "public.kern1.straight: I"])
+    == ["mine: Atilde Aacute A Agrave", "straight: I"]
+  expect left_classes_for(lines, ["public.kern1.z: A", "public.kern1.y: Atilde", "public.kern1.x:"])
+    == ["x: ", "y: Atilde Aacute Agrave", "z: A"]
+}
+
 test "a name that's taken on that side is numbered" {
   lines: List<Str> = ["T Tcaron / o / -60"]
   expect left_classes_for(lines, ["public.kern2.T:"]) == ["T: T Tcaron"]

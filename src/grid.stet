@@ -1,14 +1,22 @@
 // The kerning with its glyphs numbered, which is the form that the search for classes works on.
 import ./block { Block, Cell }
 import ./classes { ClassName, Classes, GivenClasses }
-import ./kerning { Glyph, Kerning, Pair, unkerned }
+import ./kerning { Glyph, Kerning, Pair, Spacing, unkerned }
 
 // The kerning as seen from one side of the pairs, with that side's glyphs as the rows. Glyphs are
 // numbered in order of name, so the order of the designer's files makes no difference.
 pub data Side { names: List<Glyph>, rows: List<List<Cell>>, given: List<GivenClass> }
 
-// One of the designer's classes, with the glyphs that she put in it.
-pub data GivenClass { name: ClassName, glyphs: List<Size> }
+// One of the designer's classes.
+pub data GivenClass {
+  name: ClassName,
+  glyphs: List<Size>,  // those that she put in it
+  // kerned glyphs that had no class, and are spaced exactly like all of hers
+  twins: List<Size> = [],
+}
+
+// The glyphs that it has in every grouping.
+pub fn GivenClass.core(self) -> List<Size> { (@glyphs + @twins).sorted() }
 
 // Glyphs that aren't kerned on a side are left out of it, unless she put them in a class there.
 pub data Grid { left: Side, right: Side }
@@ -41,12 +49,32 @@ fn Side.of(numbers: Map<Glyph, Size>, cells: [Cell], classes: Classes) -> Side {
     glyphs: classes.members[name].map(glyph => numbers[glyph]).sorted(),
   })
 
-  Side { names: numbers.keys(), rows, given }
+  var side = Side { names: numbers.keys(), rows, given }
+  side.add_twins()
+  side
 }
 
-// The glyphs that are in none of the designer's classes.
+// If several classes fit a twin, it joins the first.
+fn Side.add_twins(edit self) {
+  var class_with = Map<List<(Size, Spacing)>, Size>()
+  for at, class in @given {
+    [shared] = Set.of(class.glyphs.map(glyph => @spacings(glyph))).keys() else continue
+    if not shared.is_empty() and not class_with.has(shared) { class_with[shared] = at }
+  }
+
+  for glyph in @classless() {
+    if class_with.get(@spacings(glyph)) is some(at) { @given[at].twins.push(glyph) }
+  }
+}
+
+// A glyph's row, in a form that can be compared with another's.
+fn Side.spacings(self, glyph: Size) -> List<(Size, Spacing)> {
+  @rows[glyph].map(cell => (cell.column, cell.spacing))
+}
+
+// The glyphs that are in the core of none of the designer's classes.
 pub fn Side.classless(self) -> List<Size> {
-  classed = Set.of(@given.flat_map(class => class.glyphs))
+  classed = Set.of(@given.flat_map(class => class.core()))
   List<Size>.filled_by(@names.size, glyph => glyph).filter(glyph => not classed.has(glyph))
 }
 

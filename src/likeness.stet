@@ -12,7 +12,7 @@ data Family { habits: List<Habit>, glyphs: List<Size> }
 // Groups only the glyphs that have exactly the same pairs.
 pub fn group_identical(side: Side, other_side: Side) -> Groups {
   families = families_of(side, other_side.ungrouped())
-  Groups.of(side.given.map(class => class.glyphs) + families.map(family => family.glyphs))
+  Groups.of(side.given.map(class => class.core()) + families.map(family => family.glyphs))
 }
 
 // Groups a side's glyphs, given the groups on the other side. Each family joins the closest of the
@@ -32,7 +32,7 @@ pub fn group(side: Side, others: Groups) -> Groups {
   }
 
   for edit glyphs in members { glyphs.sort() }
-  Groups.of(side.given.map(class => class.glyphs) + members)
+  Groups.of(side.given.map(class => class.core()) + members)
 }
 
 // Joining replaces the family's own entries with an exception for each glyph and each difference.

@@ -217,6 +217,47 @@ fn expect_report(command: Str, lines: [Str]) {
 
 const wrote = "Wrote groups.plist and kerning.plist in font/classes"
 
+test "my classes are built on, and the output can be read again" with scenarios {
+  groups: List<Str> = ["public.kern1.A_left: Aacute A", "public.kern2.V: V W", "capitals: T A V"]
+  lines: List<Str> = [
+    "public.kern1.A_left / public.kern2.V / -80",
+    "Agrave Acircumflex / V W / -80",
+    "T Tcaron / o / -60",
+  ]
+
+  with_classes("A Aacute Agrave Acircumflex T Tcaron V W o", groups, lines, () => {
+    expect_report("--folder font", [
+      "Pairs read:     7",
+      "Entries:        2, including 0 exceptions",
+      "Left classes:   2, including 1 of yours",
+      "  public.kern1.A_left gains Acircumflex, Agrave",
+      "  public.kern1.T is new: T, Tcaron",
+      "Right classes:  1, including 1 of yours",
+      "Possible slips: 0",
+      wrote,
+    ])
+
+    expect scenarios.read_file_bytes("font/classes/groups.plist") == encoded(groups_value([
+      "capitals: T A V",
+      "public.kern1.A_left: Aacute A Acircumflex Agrave",
+      "public.kern1.T: T Tcaron",
+      "public.kern2.V: V W",
+    ]))
+
+    expect_report(
+      "--folder font --kerning classes/kerning.plist --groups classes/groups.plist --out again",
+      [
+        "Pairs read:     2",
+        "Entries:        2, including 0 exceptions",
+        "Left classes:   2, including 2 of yours",
+        "Right classes:  1, including 1 of yours",
+        "Possible slips: 0",
+        "Wrote groups.plist and kerning.plist in font/again",
+      ],
+    )
+  })
+}
+
 test "my exceptions that crossed are written afresh, in more entries" with scenarios {
   groups: List<Str> = ["public.kern1.A: A Aacute Agrave", "public.kern2.V: V W Wacute Y"]
   lines: List<Str> = [
