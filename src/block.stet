@@ -28,6 +28,33 @@ pub fn Block.plan(self) -> Plan {
   if by_columns.length < by_rows.length or @rows.size == 1 { by_columns } else { by_rows }
 }
 
+// For each of these rows, returns how many more entries there'd be if it were written by itself.
+pub fn Block.savings(self, rows: [Size]) -> List<Int> {
+  length = @plan().length
+  by_row = @cells.group_by(cell => cell.row)
+
+  // Rows that are alike save as much, and most of a block's are.
+  var known = Map<List<(Size, Spacing)>, Int>()
+  rows.map(row => {
+    cells = by_row.get(row) else []
+    known.get_or_insert_by(spacings(cells), () => {
+      alone = Block { rows: [row], columns: @columns, cells }
+      alone.plan().length + @length_without(row) - length
+    })
+  })
+}
+
+fn Block.length_without(self, row: Size) -> Int {
+  rows = @rows.filter(other => other != row)
+  cells = @cells.filter(cell => cell.row != row)
+  Block { rows, columns: @columns, cells }.plan().length
+}
+
+// A row's cells, in a form that can be compared with another row's.
+pub fn spacings(cells: [Cell]) -> List<(Size, Spacing)> {
+  cells.map(cell => (cell.column, cell.spacing))
+}
+
 fn Block.plan_along(self, direction: Direction) -> Plan {
   tallies = @tallies(direction)
   base = best_base(tallies)

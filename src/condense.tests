@@ -92,6 +92,19 @@ test "a kerned glyph that's spaced like a whole class joins it, last and sorted"
     == ["x: ", "y: Atilde Aacute Agrave", "z: A"]
 }
 
+test "a glyph with one odd pair joins a given class, unless a new one is closer" {
+  lines: List<Str> = ["V Vdot Vtilde / a e o u y / -80", "Vtilde / a / 80"]
+  expect left_classes_for(lines, ["public.kern1.mine: Vdot V"]) == ["mine: Vdot V Vtilde"]
+
+  cousins: List<Str> = [
+    "W Wacute Wdot Wgrave / a e o / -80",
+    "W Wacute Wdot Wgrave / u y / -60",
+    "Wgrave / y / 60",
+  ]
+  expect left_classes_for(lines + cousins, ["public.kern1.mine: Vdot V"])
+    == ["W: W Wacute Wdot Wgrave", "mine: Vdot V Vtilde"]
+}
+
 test "a name that's taken on that side is numbered" {
   lines: List<Str> = ["T Tcaron / o / -60"]
   expect left_classes_for(lines, ["public.kern2.T:"]) == ["T: T Tcaron"]

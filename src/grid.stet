@@ -1,5 +1,5 @@
 // The kerning with its glyphs numbered, which is the form that the search for classes works on.
-import ./block { Block, Cell }
+import ./block { Block, Cell, spacings }
 import ./classes { ClassName, Classes, GivenClasses }
 import ./kerning { Glyph, Kerning, Pair, Spacing, unkerned }
 
@@ -58,18 +58,13 @@ fn Side.of(numbers: Map<Glyph, Size>, cells: [Cell], classes: Classes) -> Side {
 fn Side.add_twins(edit self) {
   var class_with = Map<List<(Size, Spacing)>, Size>()
   for at, class in @given {
-    [shared] = Set.of(class.glyphs.map(glyph => @spacings(glyph))).keys() else continue
+    [shared] = Set.of(class.glyphs.map(glyph => spacings(@rows[glyph]))).keys() else continue
     if not shared.is_empty() and not class_with.has(shared) { class_with[shared] = at }
   }
 
   for glyph in @classless() {
-    if class_with.get(@spacings(glyph)) is some(at) { @given[at].twins.push(glyph) }
+    if class_with.get(spacings(@rows[glyph])) is some(at) { @given[at].twins.push(glyph) }
   }
-}
-
-// A glyph's row, in a form that can be compared with another's.
-fn Side.spacings(self, glyph: Size) -> List<(Size, Spacing)> {
-  @rows[glyph].map(cell => (cell.column, cell.spacing))
 }
 
 // The glyphs that are in the core of none of the designer's classes.
@@ -120,8 +115,9 @@ pub fn Grid.length(self, grouping: Grouping) -> Int {
   grouping.left.members.sum(glyphs => @left.length(glyphs, grouping.right))
 }
 
-// Breaks up every new class that doesn't shorten the table. Breaking one up can change what a class
-// on the other side saves, so this goes on until all that are left are worth keeping.
+// Breaks up every new class that doesn't shorten the table, and takes out of the given classes
+// every newcomer that doesn't. That can change what's saved on the other side, so this goes on
+// until all that are left are worth keeping.
 pub fn Grid.prune(self, edit grouping: Grouping) {
   loop {
     left_changed = @left.prune(edit grouping.left, grouping.right)
@@ -130,10 +126,17 @@ pub fn Grid.prune(self, edit grouping: Grouping) {
   }
 }
 
-// Returns whether it broke up any class.
+// Returns whether it split any group.
 fn Side.prune(self, edit groups: Groups, others: Groups) -> Bool {
-  var kept = copy groups.members[..@given.size]
-  for glyphs in groups.members[@given.size..] {
+  var kept = List<List<Size>>(), formed = copy groups.members[@given.size..]
+  for at, class in @given {
+    staying = @worth_keeping(class, groups.members[at], others)
+    leaving = Set.of(groups.members[at]).difference(Set.of(staying)).keys()
+    formed.append(leaving.group_by(glyph => spacings(@rows[glyph])).values())
+    kept.push(staying)
+  }
+
+  for glyphs in formed {
     if glyphs.size > 1 and @is_shorter_as_class(glyphs, others) {
       kept.push(glyphs)
     } else {
@@ -144,6 +147,33 @@ fn Side.prune(self, edit groups: Groups, others: Groups) -> Bool {
   has_changed = kept.size > groups.members.size
   groups = Groups.of(kept)
   has_changed
+}
+
+// Takes newcomers out of a given class until each one that's left shortens the table. A twin can't
+// be taken out, but always shortens it when the class is just its core.
+fn Side.worth_keeping(self, class: GivenClass, glyphs: [Size], others: Groups) -> List<Size> {
+  hers = Set.of(class.glyphs)
+  core = Set.of(class.core())
+  var kept = copy glyphs
+  while kept.size > core.size {
+    newcomers = kept.filter(glyph => not hers.has(glyph))
+    idle = @saving_nothing(newcomers, kept, others)
+    if idle.is_empty() { break }
+    if core.has_all(idle) { return class.core() }
+    kept.retain(glyph => core.has(glyph) or not idle.has(glyph))
+  }
+
+  kept
+}
+
+// Returns the newcomers that could each leave the group without lengthening the table.
+fn Side.saving_nothing(self, newcomers: [Size], glyphs: [Size], others: Groups) -> Set<Size> {
+  var saved = Map<Size, Int>.of(newcomers, glyph => (glyph, 0))
+  @each_block(glyphs, others, block => {
+    for at, saving in block.savings(newcomers) { saved[newcomers[at]] += saving }
+  })
+
+  Set.of(newcomers.filter(glyph => saved[glyph] <= 0))
 }
 
 fn Side.is_shorter_as_class(self, glyphs: [Size], others: Groups) -> Bool {

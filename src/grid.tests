@@ -1,4 +1,4 @@
-import ./helpers { kerning_of }
+import ./helpers { given_of, kerning_of }
 
 test "kerned glyphs are numbered by name" {
   grid = Grid.of(kerning_of(["T / o a / -60", "A / o / -5", "H / n / 0"]))
@@ -29,4 +29,23 @@ test "of two classes that save the same entry, one is kept" {
   grid.prune(edit grouping)
   expect grouping.left.members == [[0], [1]] and grouping.right.members == [[0, 1]]
   expect grid.length(grouping) == 2
+}
+
+// Starts with every left glyph in the one given class.
+fn pruned(lines: [Str], class: Str) -> List<Text> {
+  grid = Grid.of(kerning_of(lines), given_of(["public.kern1.mine: {class}"]))
+  everything = List<Size>.filled_by(grid.left.names.size, glyph => glyph)
+  var grouping = Grouping { left: Groups.of([everything]), right: grid.right.ungrouped() }
+  grid.prune(edit grouping)
+  grouping.left.members.map(glyphs => glyphs.map(glyph => grid.left.names[glyph]).join(" "))
+}
+
+test "newcomers that only break even are taken out, and stay together if they're identical" {
+  lines: List<Str> = ["A B C D / T V W Y / -80", "Aacute / T V W / -80", "L Lacute / T V / -80"]
+  expect pruned(lines, "A B C D") == ["A Aacute B C D", "L Lacute"]
+}
+
+test "newcomers can't outvote a class until its twin saves nothing" {
+  expect pruned(["A Aacute / V / -80", "L Lacute Lcaron / V / -70"], "A")
+    == ["A Aacute", "L Lacute Lcaron"]
 }

@@ -16,10 +16,12 @@ pub fn group_identical(side: Side, other_side: Side) -> Groups {
 }
 
 // Groups a side's glyphs, given the groups on the other side. Each family joins the closest of the
-// groups so far, or else leads a new one. The largest go first, since they're likeliest to show
-// what the designer meant.
+// groups so far, beginning with the designer's classes, or else leads a new one. The largest go
+// first, since they're likeliest to show what she meant.
 pub fn group(side: Side, others: Groups) -> Groups {
-  var leaders = Leaders {}, members = List<List<Size>>()
+  var leaders = Leaders {}, members = side.given.map(class => class.core())
+  for glyphs in members { leaders.add(habits_of(side, glyphs, others)) }
+
   var families = families_of(side, others)
   families.sort_by(family => (-family.glyphs.size, -family.habits.size))
   for family in families {
@@ -32,7 +34,7 @@ pub fn group(side: Side, others: Groups) -> Groups {
   }
 
   for edit glyphs in members { glyphs.sort() }
-  Groups.of(side.given.map(class => class.core()) + members)
+  Groups.of(members)
 }
 
 // Joining replaces the family's own entries with an exception for each glyph and each difference.
@@ -45,7 +47,7 @@ fn may_join(family: Family, shared: Int, differences: Int) -> Bool {
 fn families_of(side: Side, others: Groups) -> List<Family> {
   var by_habits = Map<List<Habit>, List<Size>>(), loners = List<Family>()
   for glyph in side.classless() {
-    habits = habits_of(side, glyph, others)
+    habits = habits_of(side, [glyph], others)
     if habits.is_empty() {
       loners.push(Family { habits, glyphs: [glyph] })
     } else {
@@ -57,11 +59,14 @@ fn families_of(side: Side, others: Groups) -> List<Family> {
 }
 
 // Taking the commonest spacing hides a slip, and keeps a large class from counting many times.
-fn habits_of(side: Side, glyph: Size, others: Groups) -> List<Habit> {
+fn habits_of(side: Side, glyphs: [Size], others: Groups) -> List<Habit> {
   var tallies = Map<Size, Tally>()
-  for cell in side.rows[glyph] {
-    group = others.group_of[cell.column]
-    tallies.get_or_insert_by(group, () => Tally.new(others.members[group].size)).add(cell.spacing)
+  for glyph in glyphs {
+    for cell in side.rows[glyph] {
+      group = others.group_of[cell.column]
+      pair_count = glyphs.size * others.members[group].size
+      tallies.get_or_insert_by(group, () => Tally.new(pair_count)).add(cell.spacing)
+    }
   }
 
   var habits = tallies.map((group, tally) => Habit { group, spacing: tally.commonest() })
@@ -70,7 +75,8 @@ fn habits_of(side: Side, glyph: Size, others: Groups) -> List<Habit> {
   habits
 }
 
-// The habits of each group's first family. The index saves comparing with those that share none.
+// The habits of each given class's core, and of each other group's first family. The index saves
+// comparing with those that share none.
 type Leaders { habits: List<List<Habit>> = [], having: Map<Habit, List<Size>> = Map() }
 
 fn Leaders.add(edit self, habits: [Habit]) {
