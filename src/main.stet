@@ -183,7 +183,7 @@ fn run(options: Options) {
   given = if options.regroup { GivenClasses {} } else { classes }
   condensed = condense(kerning, given)
   var lines = report.summary(file.entries.size, condensed, given)
-    + report.slip_lines(slips.find(kerning, condensed))
+    + report.slip_lines(slips.find(kerning, condensed, given))
 
   if not options.dry_run {
     destination = "{options.folder.text().trim_suffix("/")}/{options.out}"

@@ -326,3 +326,43 @@ test "an empty class is counted as mine, and another group isn't" with scenarios
       == ["Left classes:   0", "Right classes:  1"]
   })
 }
+
+test "a glyph that I forgot to kern is one slip, and comes first" with scenarios {
+  groups: List<Str> = [
+    "public.kern1.A: A Aacute Acircumflex Agrave Aring",
+    "public.kern1.T: T",
+    "public.kern2.spare:",
+  ]
+  lines: List<Str> = [
+    "A Aacute Acircumflex Agrave / T / -60",
+    "A Aacute Acircumflex Agrave / V / -80",
+    "Aacute / T / 60",
+    "T / o / -70",
+  ]
+  with_classes("A Aacute Acircumflex Agrave Aring T V o", groups, lines, () => {
+    expect_report("--folder font", [
+      "Pairs read:     9",
+      "Entries:        6, including 3 exceptions",
+      "Left classes:   2, including 2 of yours",
+      "Right classes:  1, including 1 of yours",
+      "Possible slips: 2",
+      "  Aring isn't kerned on the left, unlike 4 of the 5 in public.kern1.A (forgotten?)",
+      "  Aacute T is 60, but 3 of 4 similar pairs are -60 (wrong sign?)",
+      wrote,
+    ])
+  })
+}
+
+test "unkerned glyphs are listed left before right, and only hide slips on their side"
+    with scenarios {
+  groups: List<Str> = ["public.kern2.A: A Aacute Agrave Aring", "public.kern1.V: V W Y Z"]
+  lines: List<Str> = ["V W Y Aring / A Aacute Agrave / -80", "Aring / Agrave / 80"]
+  with_classes("A Aacute Agrave Aring V W Y Z", groups, lines, () => {
+    expect run_command("--folder font --dry-run").stdout.lines().last_items(4) == [
+      "Possible slips: 3",
+      "  Z isn't kerned on the left, unlike 4 of the 5 in public.kern1.V (forgotten?)",
+      "  Aring isn't kerned on the right, unlike 3 of the 4 in public.kern2.A (forgotten?)",
+      "  Aring Agrave is 80, but 5 of 7 similar pairs are -80 (wrong sign?)",
+    ]
+  })
+}

@@ -5,7 +5,7 @@ import ./classes { Classes, GivenClasses }
 import ./font { MissingMembers, MissingNames }
 import ./groups { Overlaps }
 import ./kerning { is_class_key, left_prefix, right_prefix }
-import ./slips { Slip }
+import ./slips { Cause, Findings, Unkerned }
 
 pub fn summary(entries_read: Int, condensed: ClassTable, given: GivenClasses) -> List<Text> {
   exception_count = condensed.entries.count((rule, _) => {
@@ -51,9 +51,12 @@ fn is_singled_out(term: Term, classes: Classes) -> Bool {
   term is :glyph(glyph) and classes.class_of.has(glyph)
 }
 
-pub fn slip_lines(found: [Slip]) -> List<Text> {
-  var lines: List<Text> = ["Possible slips: {found.size.with_commas()}"]
-  for slip in found {
+pub fn slip_lines(found: Findings) -> List<Text> {
+  count = found.left.size + found.right.size + found.pairs.size
+  var lines: List<Text> = ["Possible slips: {count.with_commas()}"]
+  for slip in found.left { lines.push(unkerned_line(slip, "left", left_prefix)) }
+  for slip in found.right { lines.push(unkerned_line(slip, "right", right_prefix)) }
+  for slip in found.pairs {
     evidence = "{slip.agreeing} of {slip.neighbors} similar pairs are {slip.usual}"
     lines.push(
       "  {slip.pair.left} {slip.pair.right} is {slip.spacing}, but {evidence} ({slip.cause.hint})"
@@ -61,6 +64,11 @@ pub fn slip_lines(found: [Slip]) -> List<Text> {
   }
 
   lines
+}
+
+fn unkerned_line(slip: Unkerned, side: Str, prefix: Str) -> Text {
+  evidence = "{slip.kerned_count} of the {slip.class_size} in {printable(prefix, slip.class)}"
+  "  {slip.glyph} isn't kerned on the {side}, unlike {evidence} ({Cause.forgotten.hint})"
 }
 
 pub fn missing_lines(missing: MissingNames) -> List<Text> {

@@ -1,7 +1,8 @@
 // Finds the lone exceptions that look like slips. A pair's neighbors are the pairs that it becomes
-// when one of its glyphs is swapped for another of the same class.
+// when one of its glyphs is swapped for another of the same class. It also finds the glyphs that
+// the designer put in a class, and seems to have forgotten to kern.
 import ./class_table { ClassTable, Term }
-import ./classes { ClassName, Classes }
+import ./classes { ClassName, Classes, GivenClasses }
 import ./kerning { Glyph, Kerning, Pair, Spacing, unkerned }
 import ./tally { Tally }
 
@@ -24,7 +25,50 @@ pub data Slip {
   cause: Cause,
 }
 
-pub fn find(kerning: Kerning, condensed: ClassTable) -> List<Slip> {
+// A glyph that isn't kerned on one side, though at least half of its class is.
+pub data Unkerned { glyph: Glyph, class: ClassName, kerned_count: Int, class_size: Int }
+
+pub data Findings { left: List<Unkerned>, right: List<Unkerned>, pairs: List<Slip> }
+
+// An unkerned glyph is one slip, in place of any for its pairs on that side.
+pub fn find(kerning: Kerning, condensed: ClassTable, given: GivenClasses) -> Findings {
+  left = unkerned_glyphs(kerning, condensed.left, given.left, pair => pair.left)
+  right = unkerned_glyphs(kerning, condensed.right, given.right, pair => pair.right)
+  lefts = Set.of(left.map(slip => slip.glyph))
+  rights = Set.of(right.map(slip => slip.glyph))
+
+  var pairs = odd_pairs(kerning, condensed)
+  pairs.retain(slip => not lefts.has(slip.pair.left) and not rights.has(slip.pair.right))
+  Findings { left, right, pairs }
+}
+
+fn unkerned_glyphs(
+  kerning: Kerning,
+  classes: Classes,
+  given: Classes,
+  glyph_in: fn(Pair) -> Glyph,
+) -> List<Unkerned> {
+  var kerned = Set<Glyph>(), found = List<Unkerned>()
+  for pair, spacing in kerning.pairs {
+    if spacing != unkerned { kerned.add(glyph_in(pair)) }
+  }
+
+  for class, glyphs in given.members {
+    class_size = classes.members[class].size
+    kerned_count = classes.members[class].count(glyph => kerned.has(glyph))
+    if kerned_count * 2 < class_size { continue }
+    for glyph in glyphs {
+      if not kerned.has(glyph) {
+        found.push(Unkerned { glyph, class, kerned_count, class_size })
+      }
+    }
+  }
+
+  found.sort_by(slip => slip.glyph[..])
+  found
+}
+
+fn odd_pairs(kerning: Kerning, condensed: ClassTable) -> List<Slip> {
   // Exceptions in the same row or column of a block share its tally.
   var rows = Map<(Glyph, ClassName), Tally>(), columns = Map<(Glyph, ClassName), Tally>()
   var slips = List<Slip>()

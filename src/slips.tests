@@ -3,7 +3,8 @@ import ./condense { condense }
 import ./helpers { Sample, given_of, glyph_count, kerning_of, pair_at }
 
 fn slips_in(kerning: Kerning, groups: [Str] = []) -> List<Text> {
-  find(kerning, condense(kerning, given_of(groups))).map(slip => {
+  given = given_of(groups)
+  find(kerning, condense(kerning, given), given).pairs.map(slip => {
     "{slip.pair.left} {slip.pair.right} {slip.spacing} {slip.usual} {slip.cause}"
   })
 }
@@ -51,6 +52,24 @@ test "a slip is found in a given class, and against a class of one glyph" {
     == ["Aacute V 80 -80 sign"]
 }
 
+fn unkerned_lefts(lines: [Str], class: Str) -> List<Text> {
+  kerning = kerning_of(lines)
+  given = given_of(["public.kern1.A: {class}"])
+  find(kerning, condense(kerning, given), given).left
+    .map(slip => { "{slip.glyph} {slip.kerned_count}/{slip.class_size}" })
+}
+
+test "a glyph is unkerned if it's 0 throughout that side, and at least half of its class isn't" {
+  lines: List<Str> = ["A Aacute / V / -80", "Aring / V / 0", "V / Aring Abreve / -70"]
+  expect unkerned_lefts(lines, "Aring A Aacute Abreve") == ["Abreve 2/4", "Aring 2/4"]
+  expect unkerned_lefts(lines, "Aring A Aacute Abreve Atilde").is_empty()
+  expect unkerned_lefts(lines, "Aring").is_empty()
+}
+
+test "newcomers count among the class of an unkerned glyph" {
+  expect unkerned_lefts(["A Aacute Abreve Agrave / V / -80"], "A Abreve Aring") == ["Aring 4/5"]
+}
+
 fn classmates(classes: Classes, glyph: Glyph) -> List<Glyph> {
   class = classes.class_of.get(glyph) else return []
   classes.members[class].filter(other => other != glyph)
@@ -76,5 +95,7 @@ test "the slips are those that a plain search of the exceptions finds" (sample: 
     }
   }
 
-  expect Set.of(find(kerning, condensed).map(slip => (slip.pair, slip.usual))) == expected
+  expect Set.of(
+    find(kerning, condensed, GivenClasses {}).pairs.map(slip => (slip.pair, slip.usual))
+  ) == expected
 }
