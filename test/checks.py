@@ -10,6 +10,8 @@ sys.dont_write_bytecode = True
 sys.path.insert(0, str(Path(__file__).resolve().parent.parent / "sample"))
 from make_font import SLIPS, make_font, save
 
+LEFT, RIGHT = "public.kern1.", "public.kern2."
+
 
 def run(folder, *options, exit_code=0):
     done = subprocess.run([os.environ["PROGRAM"], "--folder", folder, *options], capture_output=True, text=True)
@@ -17,10 +19,31 @@ def run(folder, *options, exit_code=0):
     return done
 
 
-def check_output(folder, glyphs, pairs):
+def load(folder, name):
+    return plistlib.loads(Path(folder, name).read_bytes())
+
+
+def save_classes(folder, glyphs, groups, entries):
+    save(folder, glyphs, entries)
+    Path(folder, "groups.plist").write_bytes(plistlib.dumps(groups, sort_keys=False))
+
+
+def flatten(groups, entries):
+    """Returns the spacing of each pair that an entry reaches. The more specific entries overwrite the others."""
+
+    def glyphs_of(key):
+        return groups[key] if key.startswith((LEFT, RIGHT)) else [key]
+
+    pairs = {}
+    for first, second in sorted(entries, key=lambda keys: (not keys[0].startswith(LEFT), not keys[1].startswith(RIGHT))):
+        pairs.update({(left, right): entries[first, second] for left in glyphs_of(first) for right in glyphs_of(second)})
+    return pairs
+
+
+def check_output(folder, glyphs, pairs, given={}, out="classes"):
     """Looks up every pair as the UFO 3 specification says to, checks the classes, and returns the number of entries."""
-    groups = plistlib.loads(Path(folder, "classes/groups.plist").read_bytes())
-    kerning = plistlib.loads(Path(folder, "classes/kerning.plist").read_bytes())
+    groups = load(folder, f"{out}/groups.plist")
+    kerning = load(folder, f"{out}/kerning.plist")
 
     def keys_by_glyph(prefix):
         keys = {glyph: [glyph] for glyph in glyphs}
@@ -31,7 +54,7 @@ def check_output(folder, glyphs, pairs):
                     assert len(keys[glyph]) == 2, f"{glyph} is in two classes"
         return keys
 
-    firsts, seconds = keys_by_glyph("public.kern1."), keys_by_glyph("public.kern2.")
+    firsts, seconds = keys_by_glyph(LEFT), keys_by_glyph(RIGHT)
     for left in glyphs:
         rows = [kerning[key] for key in firsts[left] if key in kerning]
         for right in glyphs:
@@ -40,10 +63,21 @@ def check_output(folder, glyphs, pairs):
 
     entries = {(first, second) for first, row in kerning.items() for second in row}
     check_no_crossing(entries, firsts, seconds)
-    check_classes_shorten(groups, "public.kern1.", entries, pairs, seconds)
+    check_groups_are_kept(given, groups)
     flipped = {(right, left): units for (left, right), units in pairs.items()}
-    check_classes_shorten(groups, "public.kern2.", {entry[::-1] for entry in entries}, flipped, firsts)
+    formed = {name: members for name, members in groups.items() if name not in given}
+    for side in (LEFT, entries, pairs, seconds), (RIGHT, {entry[::-1] for entry in entries}, flipped, firsts):
+        check_classes_shorten(formed, *side)
+        check_given_classes(given, groups, *side)
     return len(entries)
+
+
+def check_groups_are_kept(given, groups):
+    assert all(name in given or name.startswith((LEFT, RIGHT)) for name in groups)
+    for name, members in given.items():
+        if name.startswith((LEFT, RIGHT)):
+            members = list(dict.fromkeys(members)) + sorted(set(groups[name]) - set(members))
+        assert groups[name] == members, name
 
 
 def check_no_crossing(entries, firsts, seconds):
@@ -68,3 +102,45 @@ def check_classes_shorten(groups, prefix, entries, pairs, other_keys):
         if name.startswith(prefix):
             alone = sum(fewest_entries(glyph, other_glyphs) for glyph in members for other_glyphs in others.values())
             assert sum(entry_counts[key] for key in [name, *members]) < alone, f"{name} doesn't shorten the table"
+
+
+def check_given_classes(given, groups, prefix, entries, pairs, other_keys):
+    """Checks who has joined the given classes on the first side, and the entries of those with one glyph or none."""
+    classes = {name: set(members) for name, members in given.items() if name.startswith(prefix)}
+    if not classes:
+        return
+
+    others, rows = {}, {glyph: {} for glyph in other_keys}
+    for glyph, keys in other_keys.items():
+        others.setdefault(keys[-1], []).append(glyph)
+    for (glyph, other), units in pairs.items():
+        if units != 0:
+            rows[glyph][other] = units
+
+    def length(glyphs):
+        return sum(fewest_in_block([[rows[glyph].get(other, 0) for other in group] for glyph in glyphs]) for group in others.values())
+
+    entry_counts = Counter(first for first, _ in entries)
+    outside = set(rows).difference(*(groups[name] for name in classes))
+    for name, members in classes.items():
+        written = groups[name]
+        if not members:
+            assert not written and entry_counts[name] == 0, f"{name} isn't empty"
+        if len(written) == 1:
+            assert entry_counts[written[0]] == 0, f"{name} has exceptions"
+        for glyph in set(written) - members:
+            without = length([other for other in written if other != glyph]) + length([glyph])
+            assert sum(entry_counts[key] for key in [name, *written]) < without, f"{glyph} saves nothing in {name}"
+        for glyph in outside:
+            is_twin = members and rows[glyph] and all(rows[glyph] == rows[member] for member in members)
+            assert not is_twin, f"{glyph} is spaced like {name}"
+
+
+def fewest_in_block(rows):
+    """Tries each spacing for the whole block, with exceptions for whole rows or else for whole columns."""
+
+    def fewest_in_line(line, base):
+        return min(len(line) - line.count(own) + (own != base) for own in {base, *line})
+
+    bases = {0}.union(*rows)
+    return min((base != 0) + sum(fewest_in_line(line, base) for line in lines) for lines in [rows, list(zip(*rows))] for base in bases)
