@@ -5,7 +5,7 @@ import plistlib
 import random
 from pathlib import Path
 
-from checks import SLIPS, check_output, make_font, run, save
+from checks import SLIPS, check_output, make_font, run, save, save_classes
 
 glyphs, pairs = make_font()
 
@@ -97,6 +97,24 @@ def test_python_cannot_leave_the_folder():
     save("inside", ["A"], {})
     os.symlink("../outside/kerning.plist", "inside/link.plist")
     assert "Permission denied" in run("inside", "--kerning", "link.plist", exit_code=2).stderr
+
+
+def test_groups_that_cannot_be_read_are_not_taken_to_be_absent():
+    save("elsewhere", ["A"], {})
+    for folder, target in ("escaping", "../elsewhere/kerning.plist"), ("dangling", "nowhere"):
+        save(folder, ["A"], {})
+        assert "absent.plist" in run(folder, "--groups", "absent.plist", exit_code=2).stderr
+        os.symlink(target, f"{folder}/groups.plist")
+        assert "groups.plist" in run(folder, exit_code=2).stderr
+        assert not os.path.exists(f"{folder}/classes")
+
+
+def test_awkward_group_names():
+    groups = {"": ["A", "A"], " <é&> ": [], "A": ["V"], "public.kern1.": ["A"], "public.kern2.two\nlines": ["V"]}
+    awkward = {("A", "V"): -80, ("A", "W"): -80}
+    save_classes("names", ["A", "V", "W"], groups, awkward)
+    assert "  public.kern2.two\ufffdlines gains W\n" in run("names").stdout
+    assert check_output("names", ["A", "V", "W"], awkward, groups) == 1
 
 
 def test_written_files_have_the_usual_modes():
