@@ -46,13 +46,43 @@ pub fn ClassTable.flattened(self) -> Kerning {
 
   var pairs = Map<Pair, Spacing>()
   for rule, _ in @entries {
-    rights = glyphs_of(@right, rule.right)
-    for left in glyphs_of(@left, rule.left) {
-      for right in rights { pairs[Pair { left, right }] = @spacing(Pair { left, right }) }
+    invariant every pair, spacing in pairs { spacing == @spacing(pair) }
+    invariant every done, _ in @entries {
+      _rest.has(done) or every pair: Pair {
+        if @reaches(done, pair) { pairs.has(pair) }
+      }
     }
+
+    @list_all(rule, edit pairs)
   }
 
   Kerning { pairs }
+}
+
+// Lists every pair that the rule reaches.
+fn ClassTable.list_all(self, rule: Rule, edit pairs: Map<Pair, Spacing>) {
+  claim every pair: Pair {
+    pairs.get(pair) == if @reaches(rule, pair) { @spacing(pair) } else { (old pairs).get(pair) }
+  }
+
+  lefts = glyphs_of(@left, rule.left)
+  rights = glyphs_of(@right, rule.right)
+  for row, left in lefts {
+    invariant every pair: Pair {
+      is_done = lefts[..row].has(pair.left) and rights.has(pair.right)
+      pairs.get(pair) == if is_done { @spacing(pair) } else { (old pairs).get(pair) }
+    }
+
+    for column, right in rights {
+      invariant every pair: Pair {
+        is_done = (lefts[..row].has(pair.left) and rights.has(pair.right))
+          or (pair.left == left and rights[..column].has(pair.right))
+        pairs.get(pair) == if is_done { @spacing(pair) } else { (old pairs).get(pair) }
+      }
+
+      pairs[Pair { left, right }] = @spacing(Pair { left, right })
+    }
+  }
 }
 
 // Starts from the proposed entries, and adds an exception for each pair that they get wrong. So a

@@ -29,6 +29,12 @@ pub fn Classes.add(edit self, glyph: Glyph, class: ClassName) -> Bool {
   true
 }
 
+// Each of the other's classes is here too, with all its glyphs.
+pub spec fn Classes.includes(self, other: Classes) -> Bool {
+  (every class, _ in other.members { @members.has(class) })
+    and every glyph, class in other.class_of { @class_of.get(glyph) == class }
+}
+
 // The classes that the designer made herself.
 pub data GivenClasses { left: Classes = Classes.new(), right: Classes = Classes.new() }
 

@@ -76,7 +76,7 @@ fn groups_of(classes: Classes, prefix: Str) -> List<Entry> {
 }
 
 // Each glyph is listed under its class's key, and under no other.
-spec fn lists_classes(groups: [Entry], classes: Classes, prefix: Str) -> Bool {
+pub spec fn lists_classes(groups: [Entry], classes: Classes, prefix: Str) -> Bool {
   every glyph: Glyph {
     classes.class_of.has(glyph) == (any group in groups { ufo.is_member(group, prefix, glyph) })
       and every group in groups {
@@ -138,7 +138,7 @@ fn key_for(term: Term, prefix: Str) -> Text {
   }
 }
 
-spec fn is_key_for(key: Str, term: Term, prefix: Str) -> Bool {
+pub spec fn is_key_for(key: Str, term: Term, prefix: Str) -> Bool {
   match term {
     :glyph(glyph) => key == glyph
     :class(class) => key.bytes == prefix.bytes + class.bytes

@@ -1,9 +1,11 @@
 // Confirms that the kerning and the groups name only what the font has.
 must only panic explicitly
 
-import ./groups { Group }
+import ./groups { Group, are_listed_as }
 import ./input { KerningFile }
 import ./kerning { Glyph, is_class_key }
+import ./plists { Value }
+import ./ufo
 
 // Fails unless every name in the kerning file is a glyph in the list or a class in the groups.
 pub fn confirm_names(file: KerningFile, glyphs: Set<Glyph>, groups: [Group]) {
@@ -63,9 +65,31 @@ fn missing_names(file: KerningFile, defined: Set<Text>) -> Map<Text, Int> {
 
 // Fails unless every glyph that a group lists is in the glyph list.
 pub fn confirm_members(groups: [Group], glyphs: Set<Glyph>) {
+  claim succeeds == every group in groups {
+    every glyph in group.glyphs { glyphs.has(glyph) }
+  }
+
+  claim if fails MissingMembers(reported) {
+    every glyph: Glyph {
+      reported.listed_in.has(glyph)
+        == (not glyphs.has(glyph) and any group in groups { group.glyphs.has(glyph) })
+    }
+  }
+
   var listed_in = Map<Glyph, Set<Text>>()
-  for group in groups {
-    for glyph in group.glyphs {
+  for at, group in groups {
+    invariant every name: Glyph {
+      listed_in.has(name)
+        == (not glyphs.has(name) and any done in groups[..at] { done.glyphs.has(name) })
+    }
+
+    spec before = listed_in
+    for item, glyph in group.glyphs {
+      invariant every name: Glyph {
+        listed_in.has(name)
+          == (before.has(name) or (not glyphs.has(name) and group.glyphs[..item].has(name)))
+      }
+
       if not glyphs.has(glyph) { listed_in.get_or_insert(glyph, Set()).add(group.name) }
     }
   }
@@ -75,3 +99,26 @@ pub fn confirm_members(groups: [Group], glyphs: Set<Glyph>) {
 
 // Each missing glyph, with the names of the groups that list it.
 pub data MissingMembers { listed_in: Map<Glyph, Set<Text>> }
+
+// What passing both checks says about the files that the glyphs, groups and kerning came from.
+pub proof fn nothing_is_missing(
+  glyph_list: Value,
+  glyphs: Set<Glyph>,
+  group_list: Value,
+  groups: [Group],
+  file: KerningFile,
+) {
+  require every name: Glyph { glyphs.has(name) == ufo.has_glyph(glyph_list, name) }
+  require are_listed_as(groups, ufo.entries(group_list))
+  require every group in groups {
+    every glyph in group.glyphs { glyphs.has(glyph) }
+  }
+
+  require every name: Text { is_defined(name, glyphs, groups) or not file.names(name) }
+  claim ufo.has_every_member(glyph_list, group_list)
+  claim every kerning: Value {
+    if every name: Text { file.names(name) == ufo.names(ufo.entries(kerning), name) } {
+      ufo.has_every_name(glyph_list, group_list, kerning)
+    }
+  }
+}

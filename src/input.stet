@@ -1,7 +1,7 @@
 // Checks the shape and values of what plistlib read, and turns it into glyphs, groups and kerning.
 must only panic explicitly
 
-import ./groups { Group }
+import ./groups { Group, are_listed_as }
 import ./kerning { Glyph, Spacing, is_class_key, left_prefix, right_prefix }
 import ./plists { Entry, Value }
 import ./ufo
@@ -15,6 +15,12 @@ pub data Keys { left: Text, right: Text }
 pub data KerningFile {
   entries: Map<Keys, Spacing>,
   lefts: Set<Text>,  // This includes a left key that's listed with no entries.
+}
+
+pub spec fn KerningFile.has_entries_of(self, value: Value) -> Bool {
+  every keys: Keys {
+    @entries.get(keys) == ufo.number_at(ufo.entries(value), keys.left, keys.right)
+  }
 }
 
 pub spec fn KerningFile.names(self, name: Str) -> Bool {
@@ -64,9 +70,19 @@ pub fn glyph_list(value: Value) -> Set<Glyph> {
 
 // Reads a dictionary from names to arrays of glyph names.
 pub fn group_list(value: Value) -> List<Group> {
+  claim succeeds == ufo.is_groups(value)
+  claim if succeeds { are_listed_as(result, ufo.entries(value)) }
+
   var checker = Checker {}, names = Set<Text>(), groups = List<Group>()
   listed = checker.entries(value, "top level")
   for at, entry in listed {
+    invariant checker.problems.is_empty() == (value is :dict(_) and ufo.are_groups(listed[..at]))
+    invariant if checker.problems.is_empty() {
+      are_listed_as(groups, listed[..at]) and every name: Text {
+        names.has(name) == (ufo.lookup(listed[..at], name) is not none)
+      }
+    }
+
     :text(name) = entry.key else {
       checker.mismatch("key {at + 1}", "a group's name", entry.key)
       continue
@@ -81,6 +97,9 @@ pub fn group_list(value: Value) -> List<Group> {
 }
 
 fn Checker.members(edit self, value: Value, group: Str) -> List<Glyph> {
+  claim @problems.is_empty() == ((old @problems).is_empty() and ufo.are_names(value))
+  claim if @problems.is_empty() { ufo.lists(value, result) }
+
   :array(items) = value else {
     @mismatch(group, "an array of glyph names", value)
     return []
@@ -88,6 +107,12 @@ fn Checker.members(edit self, value: Value, group: Str) -> List<Glyph> {
 
   var glyphs = List<Glyph>()
   for at, item in items {
+    invariant @problems.is_empty()
+      == ((old @problems).is_empty() and every done in items[..at] { ufo.is_name(done) })
+    invariant if @problems.is_empty() {
+      glyphs.size == at and every done in 0..at { ufo.is_text(items[done], glyphs[done]) }
+    }
+
     if @glyph(item, "{group}, item {at + 1}") is some(glyph) { glyphs.push(glyph) }
   }
 
@@ -99,11 +124,7 @@ pub fn kerning_file(value: Value) -> KerningFile {
   claim succeeds == ufo.is_kerning(value)
 
   // No entry is lost, changed or made up.
-  claim if succeeds {
-    every keys: Keys {
-      result.entries.get(keys) == ufo.number_at(ufo.entries(value), keys.left, keys.right)
-    }
-  }
+  claim if succeeds { result.has_entries_of(value) }
 
   claim if succeeds {
     every name: Text { result.names(name) == ufo.names(ufo.entries(value), name) }

@@ -12,7 +12,7 @@ import ./flatten { flatten }
 import ./font
 import ./groups { Group, classes_in }
 import ./input
-import ./kerning { Glyph, Pair }
+import ./kerning { Kerning, Pair }
 import ./output
 import ./plists
 import ./report
@@ -44,6 +44,16 @@ claim before output.save(_, _, _, _) {
             ufo.has_every_name(glyphs, groups, kerning)
           }
         }
+    }
+  }
+}
+
+// Nor unless every glyph that a group lists is in that file too.
+claim before output.save(_, _, _, _) {
+  any cli.read<Options>(_, _, _, _, _) returned options {
+    any plists.Plists.read(_, name) returned :ok(glyphs) {
+      name == options.glyphs
+        and any input.group_list(groups) returned _ { ufo.has_every_member(glyphs, groups) }
     }
   }
 }
@@ -129,32 +139,33 @@ fn read_plist(sandbox: grants.Readable, name: Str) -> plists.Value {
   plists.read(sandbox, name) catch e { fail failure(:cannot_start, "{name}: {e.message}") }
 }
 
-fn read_glyphs(sandbox: grants.Readable, options: Options) -> Set<Glyph> {
-  input.glyph_list(read_plist(sandbox, options.glyphs)) catch input.Invalid(e) {
-    fail faults_in(options.glyphs, e.problems)
-  }
-}
-
 // A font needn't have a groups.plist, but a file that --groups names has to be there.
-fn read_groups(sandbox: grants.Readable, options: Options, glyphs: Set<Glyph>) -> List<Group> {
+fn read_groups(sandbox: grants.Readable, options: Options) -> plists.Value {
   name = options.groups_name()
   is_expected = options.groups is not none
     or (sandbox.exists(name) catch e { fail failure(:cannot_start, "{e}") })
-  value = if is_expected { read_plist(sandbox, name) } else { plists.Value.dict([]) }
-  groups = input.group_list(value) catch e { fail faults_in(name, e.problems) }
-  font.confirm_members(groups, glyphs) catch missing {
-    fail faults_in(name, report.missing_member_lines(missing))
-  }
-
-  groups
+  if is_expected { read_plist(sandbox, name) } else { :dict([]) }
 }
 
-fn read_kerning(
-  sandbox: grants.Readable,
-  options: Options,
-  glyphs: Set<Glyph>,
-  groups: [Group],
-) -> input.KerningFile {
+data Font {
+  groups: List<Group>,
+  classes: GivenClasses,
+  kerning: Kerning,
+  entry_count: Int,  // in the kerning file, where a class's entry counts as one
+}
+
+fn read_font(sandbox: grants.Readable, options: Options) -> Font {
+  glyph_list = read_plist(sandbox, options.glyphs)
+  glyphs = input.glyph_list(glyph_list) catch e { fail faults_in(options.glyphs, e.problems) }
+
+  group_list = read_groups(sandbox, options)
+  groups_name = options.groups_name()
+  groups = input.group_list(group_list) catch e { fail faults_in(groups_name, e.problems) }
+  classes = classes_in(groups) catch e { fail faults_in(groups_name, report.overlap_lines(e)) }
+  font.confirm_members(groups, glyphs) catch missing {
+    fail faults_in(groups_name, report.missing_member_lines(missing))
+  }
+
   file = input.kerning_file(read_plist(sandbox, options.kerning)) catch input.Invalid(e) {
     fail faults_in(options.kerning, e.problems)
   }
@@ -163,7 +174,8 @@ fn read_kerning(
     fail faults_in(options.kerning, report.missing_lines(missing))
   }
 
-  file
+  proof font.nothing_is_missing(glyph_list, glyphs, group_list, groups, file)
+  Font { groups, classes, kerning: flatten(file, classes), entry_count: file.entries.size }
 }
 
 fn run(options: Options) {
@@ -171,18 +183,10 @@ fn run(options: Options) {
   claim if succeeds and not options.dry_run { output.save returned _ }
 
   folder = options.folder.path()
-  sandbox = grants.readable(folder)
-  glyphs = read_glyphs(sandbox, options)
-  groups = read_groups(sandbox, options, glyphs)
-  classes = classes_in(groups) catch overlaps {
-    fail faults_in(options.groups_name(), report.overlap_lines(overlaps))
-  }
-
-  file = read_kerning(sandbox, options, glyphs, groups)
-  kerning = flatten(file, classes)
+  Font { groups, classes, kerning, entry_count } = read_font(grants.readable(folder), options)
   given = if options.regroup { GivenClasses {} } else { classes }
   condensed = condense(kerning, given)
-  var lines = report.summary(file.entries.size, condensed, given)
+  var lines = report.summary(entry_count, condensed, given)
     + report.slip_lines(slips.find(kerning, condensed, given))
 
   if not options.dry_run {

@@ -1,6 +1,6 @@
 // What the property lists of a UFO 3 font mean. Only claims use these definitions, which share no
 // code with the program apart from Spacing.of_float, and that has a claim of its own.
-import ./kerning { Pair, Spacing }
+import ./kerning { Glyph, Pair, Spacing }
 import ./plists { Entry, Value }
 
 pub spec fn entries(value: Value) -> [Entry] {
@@ -89,6 +89,14 @@ pub spec fn has_glyph(glyph_list: Value, name: Str) -> Bool {
   }
 }
 
+// Each glyph that a group lists is in the glyph list.
+pub spec fn has_every_member(glyph_list: Value, groups: Value) -> Bool {
+  every group in entries(groups) {
+    group.value is :array(members)
+      and every member in members { member is :text(name) and has_glyph(glyph_list, name) }
+  }
+}
+
 // Each name in the kerning is a glyph in the list or a class in the groups.
 pub spec fn has_every_name(glyph_list: Value, groups: Value, kerning: Value) -> Bool {
   every name: Text {
@@ -117,6 +125,26 @@ pub spec fn is_glyph_list(value: Value) -> Bool {
     :dict(listed) => every entry in listed { is_name(entry.key) and entry.value is :text(_) }
     else => false
   }
+}
+
+// Groups that each have a name of their own, and an array of glyph names.
+pub spec fn is_groups(value: Value) -> Bool { value is :dict(listed) and are_groups(listed) }
+
+pub spec fn are_groups(listed: [Entry]) -> Bool {
+  every at, entry in listed {
+    entry.key is :text(name) and lookup(listed[..at], name) is none and are_names(entry.value)
+  }
+}
+
+pub spec fn are_names(value: Value) -> Bool {
+  value is :array(items) and every item in items { is_name(item) }
+}
+
+// Whether this is an array of just these glyphs, in this order.
+pub spec fn lists(value: Value, glyphs: [Glyph]) -> Bool {
+  value is :array(items)
+    and items.size == glyphs.size
+    and every at, item in items { is_text(item, glyphs[at]) }
 }
 
 // Kerning that has one finite number for each entry, and each class on its own side.
