@@ -94,6 +94,7 @@ pub fn ClassTable.of(
   proposed: Map<Rule, Spacing>,
 ) -> ClassTable {
   claim every pair: Pair { result.spacing(pair) == kerning.spacing(pair) }
+  claim identical(result.left, old left) and identical(result.right, old right)
 
   var built = ClassTable { left, right, entries: proposed }
   spec draft = built

@@ -10,6 +10,7 @@ import ./savings { every_new_class_shortens }
 
 pub fn condense(kerning: Kerning, given: GivenClasses = GivenClasses {}) -> ClassTable {
   claim every pair: Pair { result.spacing(pair) == kerning.spacing(pair) }
+  claim result.left.includes(given.left) and result.right.includes(given.right)
 
   // This holds because it's checked below. The search is only tested.
   claim every_new_class_shortens(kerning, result, given)
@@ -51,6 +52,8 @@ fn best_grouping(grid: Grid) -> Grouping {
 
 // Adds the groups to the designer's classes. Their glyphs are in order of name.
 fn classes_of(side: Side, groups: Groups, given: Classes) -> Classes {
+  claim result.includes(given)
+
   var classes = copy given
   for at, class in side.given {
     newcomers = groups.members[at].filter(glyph => not given.class_of.has(side.names[glyph]))
@@ -67,6 +70,8 @@ fn classes_of(side: Side, groups: Groups, given: Classes) -> Classes {
 }
 
 fn add_all(edit classes: Classes, side: Side, glyphs: [Size], class: ClassName) {
+  claim classes.includes(old classes)
+
   for glyph in glyphs {
     if not classes.add(side.names[glyph], class) { panic("a glyph is in only one group") }
   }

@@ -13,6 +13,7 @@ pub data Files { groups: Value, kerning: Value }
 // The table has all the classes, so only the other groups are copied from the old ones.
 pub fn files_of(condensed: ClassTable, old_groups: [Group]) -> Files {
   claim stands_for(result.groups, result.kerning, condensed)
+  claim has_every_group(result.groups, condensed, old_groups)
 
   Files { groups: groups_value(condensed, old_groups), kerning: kerning_value(condensed) }
 }
@@ -27,6 +28,45 @@ pub spec fn stands_for(groups: Value, kerning: Value, condensed: ClassTable) -> 
       ufo.has_one_class_at_most(groups, left_prefix, glyph)
         and ufo.has_one_class_at_most(groups, right_prefix, glyph)
     }
+}
+
+// Each of the table's classes is in this groups.plist, under its name and with its glyphs in order.
+// Its other groups are just the old ones, unchanged.
+pub spec fn has_every_group(groups: Value, condensed: ClassTable, old_groups: [Group]) -> Bool {
+  has_classes(ufo.entries(groups), condensed.left, left_prefix)
+    and has_classes(ufo.entries(groups), condensed.right, right_prefix)
+    and has_other_groups(ufo.entries(groups), old_groups)
+}
+
+spec fn has_classes(listed: [Entry], classes: Classes, prefix: Str) -> Bool {
+  every class, glyphs in classes.members {
+    any entry in listed {
+      entry.key is :text(key)
+        and is_key_for(key, :class(class), prefix)
+        and ufo.lists(entry.value, glyphs)
+    }
+  }
+}
+
+spec fn has_other_groups(listed: [Entry], old_groups: [Group]) -> Bool {
+  (every group in old_groups {
+    ufo.is_class_name(group.name) or any entry in listed { group.is_listed_as(entry) }
+  })
+    and every entry in listed {
+      ufo.is_class(entry) or any group in old_groups { group.is_listed_as(entry) }
+    }
+}
+
+pub proof fn equal_groups(first: Value, second: Value, condensed: ClassTable, old_groups: [Group]) {
+  require first == second
+  require has_every_group(second, condensed, old_groups)
+  claim has_every_group(first, condensed, old_groups)
+
+  prove every at, entry in ufo.entries(first) {
+    every glyphs: List<Glyph> {
+      ufo.lists(entry.value, glyphs) == ufo.lists(ufo.entries(second)[at].value, glyphs)
+    }
+  }
 }
 
 // Values that are equal to the files stand for the table too.
@@ -54,22 +94,29 @@ pub proof fn equal_files(files: Files, groups: Value, kerning: Value, condensed:
 fn groups_value(condensed: ClassTable, old_groups: [Group]) -> Value {
   claim lists_classes(ufo.entries(result), condensed.left, left_prefix)
   claim lists_classes(ufo.entries(result), condensed.right, right_prefix)
+  claim has_every_group(result, condensed, old_groups)
 
   classes = groups_of(condensed.left, left_prefix) + groups_of(condensed.right, right_prefix)
   sorted_dict(classes + other_groups(old_groups))
 }
 
 fn other_groups(groups: [Group]) -> List<Entry> {
+  claim has_other_groups(result, groups)
+  claim every entry in result { not ufo.is_class(entry) }
+
   others = groups.filter(group => not is_class_key(group.name))
   others.map(group => group_entry(group.name, group.glyphs))
 }
 
 fn group_entry(key: Str, glyphs: [Glyph]) -> Entry {
+  claim ufo.is_text(result.key, key) and ufo.lists(result.value, glyphs)
+
   Entry { key: :text(key), value: :array(glyphs.map(glyph => Value.text(glyph))) }
 }
 
 fn groups_of(classes: Classes, prefix: Str) -> List<Entry> {
   claim lists_classes(result, classes, prefix)
+  claim has_classes(result, classes, prefix)
   claim every group in result { group.key is :text(key) and key.starts_with(prefix) }
 
   classes.members.map((class, glyphs) => group_entry(key_for(:class(class), prefix), glyphs))

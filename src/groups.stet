@@ -26,6 +26,8 @@ pub data Overlaps { found: List<Overlap> }
 
 // Fails if a glyph is in two classes on one side.
 pub fn classes_in(groups: [Group]) -> GivenClasses {
+  claim if succeeds { are_all_among(groups, result.left, result.right) }
+  claim if succeeds { account_for_all(groups, result) }
   claim if succeeds {
     every file: Value {
       if are_listed_as(groups, ufo.entries(file)) {
@@ -52,9 +54,12 @@ pub fn classes_in(groups: [Group]) -> GivenClasses {
   GivenClasses { left, right }
 }
 
-// Each group on the prefix's side is one of the classes, under its own name and with all its
-// glyphs.
-pub spec fn are_among(groups: [Group], classes: Classes, prefix: Str) -> Bool {
+// Each group that's a class is among those on its side, under its own name and with all its glyphs.
+pub spec fn are_all_among(groups: [Group], left: Classes, right: Classes) -> Bool {
+  are_among(groups, left, left_prefix) and are_among(groups, right, right_prefix)
+}
+
+spec fn are_among(groups: [Group], classes: Classes, prefix: Str) -> Bool {
   every group in groups {
     if group.name.strip_prefix(prefix) is some(class) {
       classes.members.has(class)
@@ -63,11 +68,19 @@ pub spec fn are_among(groups: [Group], classes: Classes, prefix: Str) -> Bool {
   }
 }
 
-// A glyph only has a class if a group on the prefix's side lists it.
+// There's only a class if a group on that side has its name, and a glyph only has one if such a
+// group lists it.
+pub spec fn account_for_all(groups: [Group], given: GivenClasses) -> Bool {
+  account_for(groups, given.left, left_prefix) and account_for(groups, given.right, right_prefix)
+}
+
 spec fn account_for(groups: [Group], classes: Classes, prefix: Str) -> Bool {
-  every glyph, _ in classes.class_of {
-    any group in groups { group.name.starts_with(prefix) and group.glyphs.has(glyph) }
-  }
+  (every class, _ in classes.members {
+    any group in groups { is_key_for(group.name, :class(class), prefix) }
+  })
+    and every glyph, _ in classes.class_of {
+      any group in groups { group.name.starts_with(prefix) and group.glyphs.has(glyph) }
+    }
 }
 
 proof fn same_classes(groups: [Group], listed: [Entry], classes: Classes, prefix: Str) {
@@ -104,6 +117,7 @@ fn classes_under(prefix: Str, groups: [Group], edit overlaps: List<Overlap>) -> 
     spec had_none = overlaps.is_empty()
     for done, glyph in group.glyphs {
       invariant classes.includes(before)
+      invariant every name, _ in classes.members { before.members.has(name) }
       invariant every member, _ in classes.class_of {
         before.class_of.has(member) or group.glyphs.has(member)
       }

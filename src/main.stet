@@ -10,7 +10,7 @@ import ./classes { GivenClasses }
 import ./condense { condense }
 import ./flatten { flatten }
 import ./font
-import ./groups { Group, classes_in }
+import ./groups { Group, account_for_all, are_all_among, are_listed_as, classes_in }
 import ./input
 import ./kerning { Kerning, Pair }
 import ./output
@@ -73,12 +73,25 @@ claim before output.save(_, _, condensed, _) {
   }
 }
 
-// Each of its new classes has passed the check that it shortens the table, against that same
-// spacing.
-claim before output.save(_, _, condensed, _) {
-  any condense(kerning, given) returned _ {
-    every_new_class_shortens(kerning, condensed, given)
-      and every pair: Pair { kerning.spacing(pair) == condensed.spacing(pair) }
+// It's saved with the groups that were read, and has all their classes unless there's --regroup.
+claim before output.save(_, _, condensed, old_groups) {
+  any cli.read<Options>(_, _, _, _, _) returned options {
+    any input.group_list(groups) returned _ {
+      are_listed_as(old_groups, ufo.entries(groups))
+        and (options.regroup or are_all_among(old_groups, condensed.left, condensed.right))
+    }
+  }
+}
+
+// Each of its other classes has passed the check that it shortens the table, against that same
+// spacing. With --regroup, they all have.
+claim before output.save(_, _, condensed, old_groups) {
+  any cli.read<Options>(_, _, _, _, _) returned options {
+    any condense(kerning, given) returned _ {
+      every_new_class_shortens(kerning, condensed, given)
+        and account_for_all(if options.regroup { [] } else { old_groups }, given)
+        and every pair: Pair { kerning.spacing(pair) == condensed.spacing(pair) }
+    }
   }
 }
 

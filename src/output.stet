@@ -5,7 +5,7 @@ import file_details
 import grants
 import io
 import ./class_table { ClassTable }
-import ./export { equal_files, files_of, stands_for }
+import ./export { equal_files, equal_groups, files_of, has_every_group, stands_for }
 import ./groups { Group }
 import ./plists { Plists, Value }
 
@@ -29,10 +29,11 @@ pub fn save(folder: Path, name: Str, condensed: ClassTable, old_groups: [Group])
 
   claim if succeeds { io.rename_new(to: inside(folder, name)) returned _ }
 
-  // The draft gets its name only once its files have been found to have the table's spacing.
+  // The draft gets its name only once its files have been found to have the table's spacing and
+  // classes, and the other groups.
   claim before io.rename_new(from, _, _) {
-    any fill_draft(_, filled, written, _) returned _ {
-      from == inside(folder, filled) and identical(written, condensed)
+    any fill_draft(_, filled, written, copied) returned _ {
+      from == inside(folder, filled) and identical(written, condensed) and copied == old_groups
     }
   }
 
@@ -59,6 +60,7 @@ fn fill_draft(folder: Path, draft: Str, condensed: ClassTable, old_groups: [Grou
         groups_name == "{draft}/groups.plist"
           and kerning_name == "{draft}/kerning.plist"
           and stands_for(groups, kerning, condensed)
+          and has_every_group(groups, condensed, old_groups)
       }
     }
   }
@@ -67,6 +69,7 @@ fn fill_draft(folder: Path, draft: Str, condensed: ClassTable, old_groups: [Grou
   groups = write_and_check(folder, draft, "groups.plist", files.groups)
   kerning = write_and_check(folder, draft, "kerning.plist", files.kerning)
   proof equal_files(files, groups, kerning, condensed)
+  proof equal_groups(groups, files.groups, condensed, old_groups)
 }
 
 // Returns what it read back.

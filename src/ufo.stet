@@ -111,6 +111,8 @@ pub spec fn is_class_name(name: Str) -> Bool {
   name.starts_with("public.kern1.") or name.starts_with("public.kern2.")
 }
 
+pub spec fn is_class(group: Entry) -> Bool { group.key is :text(name) and is_class_name(name) }
+
 pub spec fn is_glyph_name(name: Str) -> Bool {
   not name.is_empty()
     and not is_class_name(name)
