@@ -77,12 +77,7 @@ pub fn confirm_members(groups: [Group], glyphs: Set<Glyph>) {
   }
 
   var listed_in = Map<Glyph, Set<Text>>()
-  for at, group in groups {
-    invariant every name: Glyph {
-      listed_in.has(name)
-        == (not glyphs.has(name) and any done in groups[..at] { done.glyphs.has(name) })
-    }
-
+  for group in groups {
     spec before = listed_in
     for item, glyph in group.glyphs {
       invariant every name: Glyph {

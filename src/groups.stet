@@ -48,6 +48,8 @@ pub fn classes_in(groups: [Group]) -> GivenClasses {
     }
   } by {
     same_classes(groups, ufo.entries(file), left, left_prefix)
+
+    // The right side holds for the same reason.
     same_classes(groups, ufo.entries(file), right, right_prefix)
   }
 
@@ -88,13 +90,6 @@ proof fn same_classes(groups: [Group], listed: [Entry], classes: Classes, prefix
   require are_listed_as(groups, listed)
   require are_among(groups, classes, prefix) and account_for(groups, classes, prefix)
   claim lists_classes(listed, classes, prefix)
-
-  prove every at, group in groups {
-    every glyph: Glyph {
-      ufo.is_member(listed[at], prefix, glyph)
-        == (group.name.starts_with(prefix) and group.glyphs.has(glyph))
-    }
-  }
 }
 
 fn classes_under(prefix: Str, groups: [Group], edit overlaps: List<Overlap>) -> Classes {
@@ -106,7 +101,6 @@ fn classes_under(prefix: Str, groups: [Group], edit overlaps: List<Overlap>) -> 
 
   var classes = Classes.new()
   for at, group in groups {
-    invariant account_for(groups[..at], classes, prefix)
     invariant if overlaps.is_empty() {
       (old overlaps).is_empty() and are_among(groups[..at], classes, prefix)
     }

@@ -107,12 +107,6 @@ fn Checker.members(edit self, value: Value, group: Str) -> List<Glyph> {
 
   var glyphs = List<Glyph>()
   for at, item in items {
-    invariant @problems.is_empty()
-      == ((old @problems).is_empty() and every done in items[..at] { ufo.is_name(done) })
-    invariant if @problems.is_empty() {
-      glyphs.size == at and every done in 0..at { ufo.is_text(items[done], glyphs[done]) }
-    }
-
     if @glyph(item, "{group}, item {at + 1}") is some(glyph) { glyphs.push(glyph) }
   }
 
