@@ -1,6 +1,7 @@
 #!/usr/bin/env python3
 """Builds on the classes of made-up fonts, and checks the files and the report by the rules alone."""
 import random
+from collections import Counter
 from concurrent.futures import ThreadPoolExecutor
 from pathlib import Path
 
@@ -56,6 +57,22 @@ def expected_lines(given, written, pairs):
     return class_lines, slip_lines
 
 
+def odd_pairs(written, kerning, pairs):
+    """Yields each pair that has an entry to itself, and a spacing that makes it a slip."""
+
+    def classmates(prefix, glyph):
+        return [other for name, members in written.items() if name.startswith(prefix) and glyph in members for other in members if other != glyph]
+
+    for first, row in kerning.items():
+        for second in row:
+            match [written[key] if key.startswith((LEFT, RIGHT)) else [key] for key in (first, second)]:
+                case [[left], [right]]:
+                    similar = [(other, right) for other in classmates(LEFT, left)] + [(left, other) for other in classmates(RIGHT, right)]
+                    counts = Counter(pairs.get(pair, 0) for pair in similar)
+                    if row[second] not in counts and any(count >= 2 and count > len(similar) / 2 for count in counts.values()):
+                        yield left, right
+
+
 def try_font(seed):
     """Returns the report."""
     glyphs, groups, entries = make_font(random.Random(seed))
@@ -70,6 +87,11 @@ def try_font(seed):
     assert report.startswith(f"Pairs read:     {len(entries)}\nEntries:        {length}, "), folder
     assert "\n".join(["", *class_lines, "Possible slips: "]) in report, folder
     assert [line for line in report.splitlines() if "isn't kerned" in line] == slip_lines, folder
+    assert sorted(tuple(line.split()[:2]) for line in report.splitlines() if "similar pairs" in line) == sorted(
+        (left, right)
+        for left, right in odd_pairs(written, load(folder, "classes/kerning.plist"), pairs)
+        if f"  {left} isn't kerned on the left" not in report and f"  {right} isn't kerned on the right" not in report
+    ), folder
 
     run(folder, "--kerning", "classes/kerning.plist", "--groups", "classes/groups.plist", "--out", "again")
     assert check_output(folder, glyphs, pairs, written, out="again") <= length, folder
@@ -87,5 +109,5 @@ def try_font(seed):
 with ThreadPoolExecutor(4) as pool:
     reports = list(pool.map(try_font, range(100)))
 
-for sign in " gains ", " is new: ", "_2 is new: ", "kerned on the left", "kerned on the right":
+for sign in " gains ", " is new: ", "_2 is new: ", "kerned on the left", "kerned on the right", "similar pairs":
     assert any(sign in report for report in reports), f"no font has {sign!r} in its report"
