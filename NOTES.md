@@ -47,7 +47,8 @@
   the run exits with 3 and leaves no output. A dry run doesn't notice.
 - A missing glyph is reported even if its pairs are all 0, or it's listed with none.
 - An exception for a glyph against a class never crosses one for a class against a glyph, so the
-  spacing doesn't depend on which of those a font tool prefers. That can take more entries than I had.
+  spacing doesn't depend on which of those a font tool prefers. That can take more entries than I
+  had.
 - A pair's similar pairs are those made by swapping one of its glyphs for another of the same class.
   A possible slip is an exception for one pair whose spacing none of them shares, while more than
   half of them, and at least two, agree on another. Slips don't change the exit code, and aren't

@@ -1,7 +1,8 @@
 # Kerning Class Finder
 
 Condenses a font's kerning pairs into left classes, right classes and a few exceptions, without
-changing the spacing of any pair. It also points out lone exceptions that look like slips.
+changing the spacing of any pair. It builds on any classes that the font already has, and points out
+lone exceptions that look like slips.
 
 ## Try it
 
@@ -25,6 +26,30 @@ It prints:
 
 Slips are kept as they are. To mend one, change your own kerning and run it again.
 
+## If your font has classes
+
+Groups whose names begin with `public.kern1.` are left classes, and `public.kern2.` right classes.
+Your kerning may name them. A pair's spacing is the first of these with an entry, even of 0: glyph
+with glyph, left glyph with right class, left class with right glyph, class with class.
+
+Each of your classes keeps its name and its glyphs, even if it saves nothing. Glyphs that have no
+class may join yours or form new ones, and the entries are worked out afresh. Your other groups are
+copied unchanged. The report lists what's been added, and any glyph that you seem to have left out
+of the kerning:
+
+    Left classes:   3, including 2 of yours
+      public.kern1.A gains Acircumflex, Agrave
+      public.kern1.T is new: T, Tcaron
+    Right classes:  0, including 0 of yours
+    Possible slips: 1
+      Aring isn't kerned on the left, unlike 4 of the 5 in public.kern1.A (forgotten?)
+
+`--regroup` uses your classes only to learn the spacing, and then groups as if you had none.
+
+Time and memory go by the number of pairs that your entries reach. 150 classes of ten on each side,
+with 5,000 entries, take about a second. One entry between two classes of 3,000 takes 16 s and 2.5
+GB.
+
 ## Files and options
 
 Python's plistlib reads the files, as XML or binary property lists, and writes the contents of the
@@ -32,44 +57,50 @@ new ones for Stet to save. It runs in a sandbox that can read `--folder`, and ca
 
 | Option | Default | What it names, inside the folder |
 |-|-|-|
-| `--kerning FILE` | kerning.plist | A dictionary from left glyphs to dictionaries from right glyphs to numbers, as in a UFO font. |
+| `--kerning FILE` | kerning.plist | A dictionary from left glyphs or classes to dictionaries from right ones to numbers, as in a UFO font. |
 | `--glyphs FILE` | glyphs.plist | An array of glyph names. For a UFO, pass `glyphs/contents.plist`. |
+| `--groups FILE` | groups.plist, if there is one | A dictionary from names to arrays of glyph names. A file that you name must exist. |
 | `--out NAME` | classes | A new folder for groups.plist and kerning.plist, in UFO 3's format. It mustn't exist yet. |
 
 `--dry-run` prints the report and writes no files.
 
-The new groups.plist has only kerning classes. If your font has other groups, copy them into it, but
-leave out any whose name begins with `public.kern1.` or `public.kern2.`. Those old classes could put
-a glyph in two classes, and change its spacing.
-
-It exits with 1 for a faulty value or a missing glyph, with 2 for a wrong option, an unreadable file
-or an `--out` that exists, and with 3 if the output couldn't be written.
+It exits with 1 for a faulty value, a missing glyph or class, or a glyph in two classes on one side,
+with 2 for a wrong option, an unreadable file or an `--out` that exists, and with 3 if the output
+couldn't be written.
 
 ## How it groups
 
 It starts from the glyphs with identical pairs. Then it regroups each side in turn, by each glyph's
 usual spacing against the other side's classes, for as long as the table gets shorter. A glyph may
 join a class if it agrees with the class's first glyphs in at least half of the places where either
-is kerned. A class that saves no entry is broken up. The table is short, but may not be the shortest
-possible. Where to look: src/likeness.stet groups, src/block.stet chooses entries, and
+is kerned. A new class that saves no entry is broken up, and a newcomer that saves none is taken out
+of your class. The table is short, but may not be the shortest possible. Where to look:
+src/likeness.stet groups, src/grid.stet prunes, src/block.stet chooses entries, and
 src/class_table.stet keeps the spacing.
 
 ## How sure it is
 
 The proofs run from the values that plistlib reads in your files to the values that it reads back
 from the new ones. What those values mean is defined in src/ufo.stet, so read that as part of the
-claims. The main ones are in src/main.stet, src/input.stet, src/export.stet and src/output.stet.
+claims. The main ones are in src/main.stet, src/input.stet, src/groups.stet, src/export.stet and
+src/output.stet.
 
 **Proved**
-- The table gives every pair the spacing that it has in the `--kerning` file, including pairs that
+- The table gives every pair the spacing that your kerning and classes give it, including pairs that
   were never kerned. So no slip is ever corrected. That holds whatever classes the search chooses.
+- Unless you regroup, the table has each of your classes, under its own name and with all its
+  glyphs.
 - The values that are made from the table give every pair that same spacing, by UFO 3's lookup. They
-  list a glyph in at most one class on each side, and no class's key is ever a glyph's name.
-- What plistlib read is accepted as kerning, or as a glyph list, exactly when it has the right
-  shape, valid names, finite numbers and, in the kerning, no repeated key.
-- Nothing is saved unless every glyph in the `--kerning` file is in the `--glyphs` file. That check
-  passes exactly when none is missing, and otherwise finds all that are. A dry run saves nothing,
-  and any other run that succeeds has saved the table under the name `--out`.
+  list a glyph in at most one class on each side, and no class's key is ever a glyph's name. They
+  have each of the table's classes, and their other groups are just yours, unchanged.
+- What plistlib read is accepted as kerning, groups or a glyph list exactly when it has the right
+  shape, valid names, finite numbers, each kerned class on its own side and, in the kerning and the
+  groups, no repeated key. You're only taken to have no groups file if there's no `--groups`, and
+  groups.plist was looked for and not found.
+- Nothing is saved unless every glyph in your kerning and groups is in the `--glyphs` file, and
+  every class in your kerning is in your groups. The check on each file passes exactly when nothing
+  is missing, and otherwise finds all that is. A dry run saves nothing, and any other run that
+  succeeds has saved the table under the name `--out`.
 - Files and folders are made only by calls that refuse a name that's taken, and the only thing
   that's ever renamed or removed is the draft folder that the run itself created. That those calls
   do refuse is up to Stet's library and the system.
@@ -77,13 +108,14 @@ claims. The main ones are in src/main.stet, src/input.stet, src/export.stet and 
 **Checked on every run**
 
 If either check fails, the run stops and leaves no output.
-- Each class shortens the table: if it alone were broken up, and its glyphs' pairs were written in
-  the shortest way, there would be more entries. A table with classes also has fewer entries than
-  there are kerned pairs. The check is in src/savings.stet, and shares no code with the search.
+- Each new class shortens the table: if it alone were broken up, and its glyphs' pairs were written
+  in the shortest way, there would be more entries. A table with new classes also has fewer entries
+  than there are kerned pairs. The check is in src/savings.stet, and shares no code with the search.
   It's proved that no table is saved without passing it. Only a bug can make it fail, which is a
   panic with exit code 101.
 - Both new files read back as what was sent, before their folder gets its name. It's proved that
-  what was read back then has the table's spacing, and no glyph in two classes on one side.
+  what was read back then has the table's spacing and classes, your other groups, and no glyph in
+  two classes on one side.
 
 **Enforced by the sandbox**
 - Python can read only `--folder` and the system's programs and libraries, such as all of /usr, and
@@ -93,14 +125,18 @@ If either check fails, the run stops and leaves no output.
 **Only tested**
 - plistlib and src/plists.py, which turn bytes into values and back, and that src/ufo.stet's lookup
   is UFO 3's. A separate lookup in Python checks every pair in the written files of the sample font,
-  of twenty noisy ones, and of one with over 250,000 pairs. No font editor has been tried.
+  of twenty noisy ones, of a hundred with groups, and of two large ones. No font editor has been
+  tried.
 - That no part of an XML file is passed over. Some 600 small edits of a kerning file are each read
   in full or refused.
 - That a valid font does get its files, and that its classes list only its own glyphs, once each.
 - That the search always passes the check on classes, and that the check counts correctly. It's
   compared with every table that lacks the class, on fonts of three glyphs, and Python counts again
   from the written files of the fonts above.
+- The other rules about your classes: the order of their glyphs, who joins them, those with one
+  glyph or none, and that the program's own output never gives a longer table. Python checks each in
+  the hundred fonts with groups, and that `--regroup` gives the answer for a font with no classes.
 - A left glyph's exception never crosses a right glyph's.
-- Which glyphs are grouped, what their classes are named, and which exceptions are called slips.
+- Which glyphs are grouped, what their classes are named, and what is called a slip.
 - The printing of the report, of faults and of missing glyphs, and the exit codes.
 - A crash or a second run leaves both files or neither.
