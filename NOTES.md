@@ -1,11 +1,11 @@
 # Notes
 
 ## Open questions
-- **Is "the class as written" the one in the new groups.plist?** It's taken to be, so newcomers count
-  when a glyph of mine is found to be unkerned, unlike half of its class.
-- **Does "given its own output, it never writes more entries" hold with `--regroup`?** Only if that
-  output was made without my classes too. `--regroup` gives the answer for a font with none, which
-  can be longer than a table that was built on good classes.
+- **What counts as an earlier result?** A folder that holds groups.plist and kerning.plist as plain
+  files and nothing else, not even a `.DS_Store`. `--replace` refuses any other `--out` that exists,
+  by rule 6. A result carries no mark, so a folder of mine with just those two files passes for one.
+- **May a run replace the result that it reads?** No: a file that `--kerning`, `--groups` or
+  `--glyphs` leads to is taken to be mine, and may have my mends in it. Choose another `--out`.
 
 ## Rules that must always hold
 1. Every pair keeps the spacing that my kerning and classes gave it, unkerned pairs included.
@@ -16,6 +16,8 @@
 6. My own files are never changed, and Python reaches nothing outside the folder I gave.
 7. Unless I ask to regroup, each of my classes comes out under its own name with all its glyphs. My
    other groups always come out unchanged.
+8. I never find one file from the earlier result beside one from the new result.
+9. If the new result can't be written, I still have the earlier one.
 
 ## Other rules
 - A table's length is its number of entries. A class shortens it if breaking up that class alone
@@ -30,7 +32,7 @@
 - A classless glyph joins a class of mine only if taking it out again would lengthen the table. A
   kerned one that's spaced exactly like all the glyphs that I put in a class always joins. If
   several classes fit, it joins the first by name.
-- Given its own output, the program never writes more entries.
+- Given its own output, the program never writes more entries, unless I ask to regroup.
 - The groups are refused if they have the wrong shape or a repeated name, or put a glyph in two
   classes on one side. So is kerning that names a class that's undefined or on the wrong side. That
   holds with `--regroup` too. Any string can be a group's name.
@@ -54,7 +56,14 @@
   half of them, and at least two, agree on another. Slips don't change the exit code, and aren't
   guessed from names. A pair is called forgotten only if no entry of mine reaches it, even one of 0.
 - A glyph that I put in a class, and that's spaced 0 throughout that side, is one slip if at least
-  half of the class is kerned there. It replaces any for that glyph's pairs on that side. These come
-  first, left before right, sorted by glyph.
+  half of the class as written, newcomers included, is kerned there. It replaces any for that
+  glyph's pairs on that side. These come first, left before right, sorted by glyph.
+- `--replace` is only suggested where `--out` holds an earlier result that the run doesn't read. A
+  dry run doesn't look at `--out`.
+- `--replace` exits with 2 on a disk that can't swap two folders in one step, such as NFS, and with
+  3 if the earlier result's folder is read-only.
+- If the report can't be printed, the earlier result is put back. A first result stays.
+- If a disk fails so that the earlier result can't be put back, or can't be removed at the very end,
+  the run exits with 3 and says where it is.
 - A run that's killed, or stopped by Ctrl-C, can leave a hidden `.draft-…` folder, which is safe to
-  delete.
+  delete. `--out` then has all of the earlier result or all of the new one.
