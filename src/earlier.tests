@@ -1,0 +1,59 @@
+import system { FakeDisk }
+
+fn write_result(folder: Path, contents: Str) {
+  io.make_folders(folder)
+  for name in file_names { io.save(inside(folder, name), contents) }
+}
+
+with Fs, Disk, FileInfo, FileControl = FakeDisk.new()
+
+test "a folder with just the two files is an earlier result" {
+  write_result("font/out", "earlier")
+  io.save("font/kerning.plist", "earlier")
+  confirm("font", "out", ["kerning.plist", "./kerning.plist", "groups.plist"])
+}
+
+test "a file or a link isn't an earlier result" {
+  write_result("font/real", "earlier")
+  io.save("font/file", "mine")
+  file_details.make_symlink("real", "font/link")
+  expect confirm("font", each("file", "link"), []) fails Refusal.not_a_folder
+}
+
+test "a folder that holds anything more isn't an earlier result" {
+  write_result("font/out", "earlier")
+  name = each("notes.txt", ".hidden")
+  io.save(inside("font/out", name), "mine")
+  expect confirm("font", "out", []) fails Refusal.holds_other(name)
+}
+
+test "both names have to be plain files" {
+  write_result("font/out", "earlier")
+  io.save("font/mine", "mine")
+  name = each("groups.plist", "kerning.plist")
+  path = inside("font/out", name)
+  io.remove(path)
+  match each("missing", "folder", "link") {
+    "folder" => io.make_folders(path)
+    "link" => file_details.make_symlink("../mine", path)
+    else => {}
+  }
+
+  expect confirm("font", "out", []) fails Refusal.lacks(name)
+}
+
+test "a file that the run reads is mine, however it's named" {
+  Fs.ignores_case = true
+  write_result("font/out", "earlier")
+  file_details.make_symlink("out/kerning.plist", "font/link.plist")
+  file_details.make_symlink("out", "font/alias")
+  input = each(
+    "out/groups.plist",
+    "./out//kerning.plist",
+    "OUT/Kerning.plist",
+    "link.plist",
+    "alias/groups.plist",
+  )
+
+  expect confirm("font", "out", ["glyphs.plist", input]) fails Refusal.holds_input(input)
+}
