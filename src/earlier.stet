@@ -1,4 +1,4 @@
-// Tells an earlier run's result from the designer's own files.
+// Replaces an earlier run's result, and tells it from the designer's own files.
 must only panic explicitly
 
 import file_details
@@ -11,8 +11,14 @@ pub type Refusal =
   | holds_other(name: Text)
   | lacks(name: Text)
   | holds_input(name: Text)
+  | cannot_swap
 
-fn inside(folder: Path, name: Str) -> Path { "{folder}/{name}" }
+// The disk failed while the draft's name may have held the earlier result, or part of it.
+pub type Leftover =
+  | not_put_back(draft: Text, cause: io.Error)
+  | not_removed(draft: Text, cause: io.Error)
+
+pub fn inside(folder: Path, name: Str) -> Path { "{folder}/{name}" }
 
 // Passes if `name` in `folder` is just what a run leaves, and this run hasn't read from it.
 // `inputs` are the paths inside `folder` that it has read.
@@ -35,4 +41,37 @@ pub fn confirm(folder: Path, name: Str, inputs: [Text]) {
       }
     }
   }
+}
+
+// Puts the folder `draft` in place of the earlier result `name`, and removes that. After any
+// failure but a Leftover, both are as they were.
+pub fn replace(folder: Path, name: Str, draft: Str, inputs: [Text]) {
+  // Otherwise putting the earlier result back could undo another run's work.
+  _lock = io.lock("{folder}/")
+  confirm(folder, name, inputs)
+
+  target = inside(folder, name)
+  draft_path = inside(folder, draft)
+  before = stat(target)
+  is_swapped = io.swap(draft_path, target) catch failure {
+    put_back(before, draft_path, target) catch e { fail Leftover.not_put_back(draft, e) }
+    fail failure
+  }
+
+  if not is_swapped { fail Refusal.cannot_swap }
+  remove_result(draft_path) catch e { fail Leftover.not_removed(draft, e) }
+}
+
+fn stat(path: Path) -> io.Stat { io.stat_no_follow(path) else fail io.error(path, :missing) }
+
+// A swap that fails may still have happened, so this looks at which folder is where.
+fn put_back(before: io.Stat, draft: Path, target: Path) {
+  if stat(target).is_same_file(before) { return }
+  if not io.swap(draft, target) { fail io.error(target, :unsupported) }
+}
+
+// This goes by name, so as not to take a file that was put in the folder after it was confirmed.
+fn remove_result(path: Path) {
+  for name in file_names { io.remove(inside(path, name)) }
+  io.remove(path)
 }

@@ -1,5 +1,5 @@
 // kernclass --folder FOLDER [--kerning FILE] [--glyphs FILE] [--groups FILE] [--out NAME]
-//    [--regroup] [--dry-run]
+//    [--replace] [--regroup] [--dry-run]
 //
 // Condenses a font's kerning pairs into classes and exceptions, and points out likely slips.
 import cli
@@ -8,6 +8,7 @@ import io
 import system
 import ./classes { GivenClasses }
 import ./condense { condense }
+import ./earlier
 import ./flatten { flatten }
 import ./font
 import ./groups { Group, account_for_all, are_all_among, are_listed_as, classes_in }
@@ -111,7 +112,8 @@ data Options {
   kerning: InnerPath = "kerning.plist",  // the kerning pairs, inside FOLDER
   glyphs: InnerPath = "glyphs.plist",  // the glyph list, inside FOLDER
   groups: InnerPath?,  // the groups, inside FOLDER (default: groups.plist, if there is one)
-  out: FolderName = "classes",  // the new folder to make inside FOLDER
+  out: FolderName = "classes",  // the folder for the result, inside FOLDER
+  replace: Bool,  // replace the earlier result in --out, if there is one
   regroup: Bool,  // use the font's classes only to learn the spacing
   dry_run: Bool,  // report, but write nothing
 }
@@ -125,6 +127,8 @@ Options is cli.Cli {
 }
 
 fn Options.groups_name(self) -> Str { @groups else "groups.plist" }
+
+fn Options.inputs(self) -> List<Text> { [@kerning, @glyphs, @groups_name()] }
 
 type InnerPath = Text
   where not it.is_empty() and not it.starts_with("/") and not it.split('/').has(".."),
@@ -204,7 +208,8 @@ fn run(options: Options) {
 
   if not options.dry_run {
     destination = "{options.folder.text().trim_suffix("/")}/{options.out}"
-    output.save(folder, options.out, condensed, groups) catch e {
+    if_taken: output.IfTaken = if options.replace { :replace(options.inputs()) } else { :refuse }
+    outcome = output.save(folder, options.out, condensed, groups, if_taken) catch e {
       fail match e {
         io.Error { reason: :exists, .. } =>
           failure(:cannot_start, "{destination} already exists: remove it, or choose another --out")
@@ -213,10 +218,14 @@ fn run(options: Options) {
           failure(:lost_output, "couldn't write {destination}: {error.message}")
         output.Garbled(_) =>
           failure(:lost_output, "couldn't write {destination}: it didn't read back the same")
+        earlier.Refusal(reason) =>
+          failure(:cannot_start, "won't replace {destination}: {report.refusal_reason(reason)}")
+        earlier.Leftover(leftover) =>
+          failure(:lost_output, report.leftover_line(leftover, destination))
       }
     }
 
-    lines.push("Wrote groups.plist and kerning.plist in {destination}")
+    lines.push("{outcome.verb} groups.plist and kerning.plist in {destination}")
   }
 
   io.with_stdout(add => {

@@ -40,7 +40,7 @@ fn has_output() -> Bool {
   scenarios.read_file_bytes("font/classes/kerning.plist") is not none
 }
 
-test "a font is condensed once, and its output is never replaced" with scenarios {
+test "a font is condensed once, and its output isn't replaced unasked" with scenarios {
   with_font(() => {
     expect run_command("--folder font") == CommandResult {
       stdout: "{findings}Wrote groups.plist and kerning.plist in font/classes\n",
@@ -365,4 +365,125 @@ test "unkerned glyphs are listed left before right, and only hide slips on their
       "  Aring Agrave is 80, but 5 of 7 similar pairs are -80 (wrong sign?)",
     ]
   })
+}
+
+// Runs the scene after a first run, on a font whose slip has since been mended in mended.plist.
+fn with_earlier_result(scene: fn()) {
+  groups: List<Str> = ["public.kern1.A: A Aacute Agrave"]
+  lines: List<Str> = ["public.kern1.A / V / -80", "Aacute / V / 80"]
+  with_classes("A Aacute Agrave V", groups, lines, () => {
+    scenarios.write_file("font/mended.plist", encoded(kerning_value(["public.kern1.A / V / -80"])))
+    expect_report("--folder font --replace", slipped_findings + [wrote])
+    scene()
+  })
+}
+
+const slipped_findings: List<Str> = [
+  "Pairs read:     2",
+  "Entries:        2, including 1 exception",
+  "Left classes:   1, including 1 of yours",
+  "Right classes:  0, including 0 of yours",
+  "Possible slips: 1",
+  "  Aacute V is 80, but 2 of 2 similar pairs are -80 (wrong sign?)",
+]
+
+const mended_findings: List<Str> = [
+  "Pairs read:     1",
+  "Entries:        1, including 0 exceptions",
+  "Left classes:   1, including 1 of yours",
+  "Right classes:  0, including 0 of yours",
+  "Possible slips: 0",
+]
+
+const replaced = "Replaced groups.plist and kerning.plist in font/classes"
+const mend = "--folder font --kerning mended.plist --replace"
+const read_result = "--folder font --kerning classes/kerning.plist --groups classes/groups.plist"
+
+fn all_files() -> Map<Text, List<u8>> { scenarios.main_host().edit_disk(disk => disk.files) }
+
+test "a mended font's result replaces the earlier one, unless the run is dry or stops"
+    with scenarios {
+  with_earlier_result(() => {
+    faulty = kerning_value(["public.kern1.A / V / -80", "public.kern1.A / Ghost / -20"])
+    scenarios.write_file("font/faulty.plist", encoded(faulty))
+    before = all_files()
+    expect_report("{mend} --dry-run", mended_findings)
+    expect run_command("--folder font --kerning faulty.plist --replace") == CommandResult {
+      exit_code: 1,
+      stderr: "kernclass: faulty.plist: Ghost isn't in the glyph list (1 pair)\n",
+    }
+
+    expect all_files() == before
+    expect_report("{read_result} --dry-run", slipped_findings)
+
+    expect_report(mend, mended_findings + [replaced])
+    expect_report("{read_result} --dry-run", mended_findings)
+    expect_report("{mend} --regroup", [
+      "Pairs read:     1",
+      "Entries:        1, including 0 exceptions",
+      "Left classes:   1",
+      "Right classes:  0",
+      "Possible slips: 0",
+      replaced,
+    ])
+
+    expect all_files().keys().sorted() == before.keys().sorted()
+  })
+}
+
+test "what isn't an earlier result, or is being read, isn't replaced" with scenarios {
+  (options, message) = each(
+    ("--out mended.plist", "mended.plist: it's a file or a link, and not an earlier result"),
+    ("--out glyphs", "glyphs: it holds A.glif, which isn't part of an earlier result"),
+    ("--out old", "old: it has no plain file named groups.plist, so it isn't an earlier result"),
+    (
+      "--kerning classes/kerning.plist",
+      "classes: it holds classes/kerning.plist, which this run reads",
+    ),
+    (
+      "--groups classes/groups.plist",
+      "classes: it holds classes/groups.plist, which this run reads",
+    ),
+  )
+
+  with_earlier_result(() => {
+    scenarios.write_file("font/glyphs/A.glif", "mine")
+    scenarios.write_file("font/old/kerning.plist", "mine")
+    before = all_files()
+    expect run_command("--folder font --replace {options}")
+      == CommandResult { exit_code: 2, stderr: "kernclass: won't replace font/{message}\n" }
+    expect all_files() == before
+  })
+}
+
+test "a disk that can't swap folders keeps the earlier result" with scenarios {
+  with_earlier_result(() => {
+    scenarios.main_host().edit_disk(disk => { disk.supports_swaps = false })
+    before = all_files()
+    expect run_command(mend) == CommandResult {
+      exit_code: 2,
+      stderr: "kernclass: won't replace font/classes: this disk can't swap two folders in one step\n",
+    }
+
+    expect all_files() == before
+  })
+}
+
+// Both of the new files differ from the earlier ones, so that a mixture would show.
+const change_both = "--folder font --kerning other.plist --regroup --replace"
+
+fn with_other_kerning(scene: fn()) {
+  with_earlier_result(() => {
+    scenarios.write_file("font/other.plist", encoded(kerning_value(["A V / A V / -10"])))
+    scene()
+  })
+}
+
+test "whatever fails, both files are replaced or neither is" with scenarios {
+  with_other_kerning(() => check_all_or_nothing(change_both))
+}
+
+test "two runs that replace at once act as if one ran after the other" with scenarios {
+  out = each("classes", "fresh")
+  with_other_kerning(() => check_concurrent("{change_both} --out {out}", "{mend} --out {out}"))
 }

@@ -5,6 +5,7 @@ import file_details
 import grants
 import io
 import ./class_table { ClassTable }
+import ./earlier { inside }
 import ./export { equal_files, equal_groups, files_of, has_every_group, stands_for }
 import ./groups { Group }
 import ./plists { Plists, Value }
@@ -12,22 +13,40 @@ import ./plists { Plists, Value }
 // What plistlib wrote isn't what it was given.
 pub data Garbled { name: Text }
 
-// Makes the new folder `name` inside `folder`. One file is no use without the other, so both are
+// `inputs` are the files that the run has read, which mustn't be replaced.
+pub type IfTaken = refuse | replace(inputs: List<Text>)
+
+pub table Outcome | verb: Str {
+  created         | "Wrote"
+  replaced        | "Replaced"
+}
+
+// Makes the folder `name` inside `folder`. One file is no use without the other, so both are
 // written in a draft folder, which is renamed when they're ready.
-pub fn save(folder: Path, name: Str, condensed: ClassTable, old_groups: [Group]) {
-  // Nothing that was there before is changed. The first three of these calls fail if their name is
-  // taken, and the only thing that's ever moved or removed is a folder that this call created.
+pub fn save(
+  folder: Path,
+  name: Str,
+  condensed: ClassTable,
+  old_groups: [Group],
+  if_taken: IfTaken = :refuse,
+) -> Outcome {
+  // Only `earlier.replace` changes what was there before. The first three of these calls fail if
+  // their name is taken, and all else that's moved or removed is a folder that this call created.
   claim never uses files except [
     file_details.make_folder,
     io.save_new,
     io.rename_new,
     io.remove_tree,
     files.read,
+    earlier.replace,
   ]
+  claim if if_taken is :refuse { earlier.replace never called }
   claim before io.rename_new(from, _, _) { file_details.make_folder(path: from) returned _ }
   claim before io.remove_tree(removed, _) { file_details.make_folder(path: removed) returned _ }
 
-  claim if succeeds { io.rename_new(to: inside(folder, name)) returned _ }
+  claim if succeeds {
+    io.rename_new(to: inside(folder, name)) returned _ or earlier.replace(folder, name) returned _
+  }
 
   // The draft gets its name only once its files have been found to have the table's spacing and
   // classes, and the other groups.
@@ -43,14 +62,25 @@ pub fn save(folder: Path, name: Str, condensed: ClassTable, old_groups: [Group])
 
   {
     fill_draft(folder, draft, condensed, old_groups)
-    io.rename_new(draft_path, inside(folder, name))
+    place(folder, name, draft, if_taken)
   } catch failure {
-    io.remove_tree(draft_path) catch e { Log.line("a draft was left behind: {e}") }
+    if failure is not earlier.Leftover(_) {
+      io.remove_tree(draft_path) catch e { Log.line("a draft was left behind: {e}") }
+    }
+
     fail failure
   }
 }
 
-fn inside(folder: Path, name: Str) -> Path { "{folder}/{name}" }
+fn place(folder: Path, name: Str, draft: Str, if_taken: IfTaken) -> Outcome {
+  io.rename_new(inside(folder, draft), inside(folder, name)) catch e {
+    (:exists, :replace(inputs)) = (e.reason, if_taken) else fail e
+    earlier.replace(folder, name, draft, inputs)
+    return :replaced
+  }
+
+  :created
+}
 
 fn fill_draft(folder: Path, draft: Str, condensed: ClassTable, old_groups: [Group]) {
   // This is about what plistlib finds in the files, and not about what it was sent.

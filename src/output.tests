@@ -9,7 +9,7 @@ with Fs, Disk, FileInfo, FileControl = FakeDisk.new(), Plists = FakePlists {}
 fn save_sample() {
   io.make_folders("font")
   condensed = condense(kerning_of(["A Aacute / V W / -80", "T / o / -60"]))
-  save("font", "out", condensed, [])
+  _ = save("font", "out", condensed, [])
 }
 
 test "the classes and their kerning are saved in a new folder" {
@@ -26,7 +26,7 @@ test "the classes and their kerning are saved in a new folder" {
 test "groups that aren't classes are copied unchanged, and old classes aren't" {
   io.make_folders("font")
   old_groups = groups_of(["public.kern1.old: A T", "round: o A o", "empty:", "public.kern1: T"])
-  save("font", "out", condense(kerning_of(["A Aacute / V / -80"])), old_groups)
+  _ = save("font", "out", condense(kerning_of(["A Aacute / V / -80"])), old_groups)
   expect decoded(io.read("font/out/groups.plist")) == dict([
     ("empty", names("")),
     ("public.kern1", names("T")),

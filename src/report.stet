@@ -2,6 +2,7 @@
 import printf
 import ./class_table { ClassTable, Term }
 import ./classes { Classes, GivenClasses }
+import ./earlier { Leftover, Refusal }
 import ./font { MissingMembers, MissingNames }
 import ./groups { Overlaps }
 import ./kerning { is_class_key, left_prefix, right_prefix }
@@ -86,4 +87,22 @@ pub fn missing_member_lines(missing: MissingMembers) -> List<Text> {
 
 pub fn overlap_lines(overlaps: Overlaps) -> List<Text> {
   overlaps.found.map(overlap => "{overlap.glyph} is in both {overlap.first} and {overlap.second}")
+}
+
+pub fn refusal_reason(refusal: Refusal) -> Text {
+  match refusal {
+    :not_a_folder => "it's a file or a link, and not an earlier result"
+    :holds_other(name) => "it holds {name}, which isn't part of an earlier result"
+    :lacks(name) => "it has no plain file named {name}, so it isn't an earlier result"
+    :holds_input(name) => "it holds {name}, which this run reads"
+    :cannot_swap => "this disk can't swap two folders in one step"
+  }
+}
+
+pub fn leftover_line(leftover: Leftover, destination: Str) -> Text {
+  match leftover {
+    :not_put_back(draft, cause) =>
+      "couldn't write {destination}, and the earlier result may be in {draft} beside it: {cause}"
+    :not_removed(draft, cause) => "replaced {destination}, but couldn't remove the earlier result from {draft} beside it: {cause}"
+  }
 }
