@@ -3,6 +3,7 @@ must only panic explicitly
 
 import file_details
 import io
+import unix { FileInfo }
 
 const file_names: List<Text> = ["groups.plist", "kerning.plist"]
 
@@ -43,22 +44,28 @@ pub fn confirm(folder: Path, name: Str, inputs: [Text]) {
   }
 }
 
-// Puts the folder `draft` in place of the earlier result `name`, and removes that. After any
-// failure but a Leftover, both are as they were.
-pub fn replace(folder: Path, name: Str, draft: Str, inputs: [Text]) {
+// Puts the folder `draft` in place of the earlier result `name`, and removes that once `announce`
+// has succeeded. After any failure but a Leftover, both are as they were.
+pub fn replace<E>(folder: Path, name: Str, draft: Str, inputs: [Text], announce: fn() fails E) {
   // Otherwise putting the earlier result back could undo another run's work.
   _lock = io.lock("{folder}/")
   confirm(folder, name, inputs)
 
+  // A read-only folder could be swapped out, but then not emptied.
   target = inside(folder, name)
+  if FileInfo.check_access(target, :write) is :failed(reason) { fail io.error(target, reason) }
+
   draft_path = inside(folder, draft)
   before = stat(target)
-  is_swapped = io.swap(draft_path, target) catch failure {
+
+  {
+    if not io.swap(draft_path, target) { fail Refusal.cannot_swap }
+    announce()
+  } catch failure {
     put_back(before, draft_path, target) catch e { fail Leftover.not_put_back(draft, e) }
     fail failure
   }
 
-  if not is_swapped { fail Refusal.cannot_swap }
   remove_result(draft_path) catch e { fail Leftover.not_removed(draft, e) }
 }
 

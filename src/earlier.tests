@@ -57,3 +57,16 @@ test "a file that the run reads is mine, however it's named" {
 
   expect confirm("font", "out", ["glyphs.plist", input]) fails Refusal.holds_input(input)
 }
+
+test "a file that arrives during the replacement isn't removed" {
+  write_result("font/out", "earlier")
+  write_result("font/draft", "new")
+  expect replace(
+    "font",
+    "out",
+    "draft",
+    [],
+    () => io.save("font/draft/notes.txt", "mine"),
+  ) fails Leftover.not_removed(_, _)
+  expect io.read_text("font/draft/notes.txt") == "mine"
+}

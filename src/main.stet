@@ -203,31 +203,37 @@ fn run(options: Options) {
   Font { groups, classes, kerning, entry_count } = read_font(grants.readable(folder), options)
   given = if options.regroup { GivenClasses {} } else { classes }
   condensed = condense(kerning, given)
-  var lines = report.summary(entry_count, condensed, given)
+  findings = report.summary(entry_count, condensed, given)
     + report.slip_lines(slips.find(kerning, condensed, given))
 
-  if not options.dry_run {
-    destination = "{options.folder.text().trim_suffix("/")}/{options.out}"
-    if_taken: output.IfTaken = if options.replace { :replace(options.inputs()) } else { :refuse }
-    outcome = output.save(folder, options.out, condensed, groups, if_taken) catch e {
-      fail match e {
-        io.Error { reason: :exists, .. } =>
-          failure(:cannot_start, "{destination} already exists: remove it, or choose another --out")
-        io.Error(error) => failure(:lost_output, "couldn't write {destination}: {error}")
-        plists.FileError(error) =>
-          failure(:lost_output, "couldn't write {destination}: {error.message}")
-        output.Garbled(_) =>
-          failure(:lost_output, "couldn't write {destination}: it didn't read back the same")
-        earlier.Refusal(reason) =>
-          failure(:cannot_start, "won't replace {destination}: {report.refusal_reason(reason)}")
-        earlier.Leftover(leftover) =>
-          failure(:lost_output, report.leftover_line(leftover, destination))
-      }
-    }
-
-    lines.push("{outcome.verb} groups.plist and kerning.plist in {destination}")
+  if options.dry_run {
+    print_report(findings)
+    return
   }
 
+  destination = "{options.folder.text().trim_suffix("/")}/{options.out}"
+  if_taken: output.IfTaken = if options.replace { :replace(options.inputs()) } else { :refuse }
+  output.save(folder, options.out, condensed, groups, if_taken, outcome => {
+    print_report(findings + ["{outcome.verb} groups.plist and kerning.plist in {destination}"])
+  }) catch e {
+    fail match e {
+      io.Error { reason: :exists, .. } =>
+        failure(:cannot_start, "{destination} already exists: remove it, or choose another --out")
+      io.Error(error) => failure(:lost_output, "couldn't write {destination}: {error}")
+      plists.FileError(error) =>
+        failure(:lost_output, "couldn't write {destination}: {error.message}")
+      output.Garbled(_) =>
+        failure(:lost_output, "couldn't write {destination}: it didn't read back the same")
+      earlier.Refusal(reason) =>
+        failure(:cannot_start, "won't replace {destination}: {report.refusal_reason(reason)}")
+      earlier.Leftover(leftover) =>
+        failure(:lost_output, report.leftover_line(leftover, destination))
+      Failure(lost_report) => lost_report
+    }
+  }
+}
+
+fn print_report(lines: [Text]) {
   io.with_stdout(add => {
     for line in lines { add("{line}\n") }
   }) catch e {

@@ -22,14 +22,16 @@ pub table Outcome | verb: Str {
 }
 
 // Makes the folder `name` inside `folder`. One file is no use without the other, so both are
-// written in a draft folder, which is renamed when they're ready.
-pub fn save(
+// written in a draft folder, which is renamed when they're ready. If `announce` then fails, an
+// earlier result is put back.
+pub fn save<E>(
   folder: Path,
   name: Str,
   condensed: ClassTable,
   old_groups: [Group],
-  if_taken: IfTaken = :refuse,
-) -> Outcome {
+  if_taken: IfTaken,
+  announce: fn(Outcome) fails E,
+) {
   // Only `earlier.replace` changes what was there before. The first three of these calls fail if
   // their name is taken, and all else that's moved or removed is a folder that this call created.
   claim never uses files except [
@@ -62,7 +64,7 @@ pub fn save(
 
   {
     fill_draft(folder, draft, condensed, old_groups)
-    place(folder, name, draft, if_taken)
+    place(folder, name, draft, if_taken, announce)
   } catch failure {
     if failure is not earlier.Leftover(_) {
       io.remove_tree(draft_path) catch e { Log.line("a draft was left behind: {e}") }
@@ -72,14 +74,14 @@ pub fn save(
   }
 }
 
-fn place(folder: Path, name: Str, draft: Str, if_taken: IfTaken) -> Outcome {
+fn place<E>(folder: Path, name: Str, draft: Str, if_taken: IfTaken, announce: fn(Outcome) fails E) {
   io.rename_new(inside(folder, draft), inside(folder, name)) catch e {
     (:exists, :replace(inputs)) = (e.reason, if_taken) else fail e
-    earlier.replace(folder, name, draft, inputs)
-    return :replaced
+    earlier.replace(folder, name, draft, inputs, () => announce(:replaced))
+    return
   }
 
-  :created
+  announce(:created)
 }
 
 fn fill_draft(folder: Path, draft: Str, condensed: ClassTable, old_groups: [Group]) {

@@ -1,3 +1,4 @@
+import file_details
 import system { FakeDisk }
 import ./condense { condense }
 import ./fake_plists { FakePlists, decoded }
@@ -9,7 +10,20 @@ with Fs, Disk, FileInfo, FileControl = FakeDisk.new(), Plists = FakePlists {}
 fn save_sample() {
   io.make_folders("font")
   condensed = condense(kerning_of(["A Aacute / V W / -80", "T / o / -60"]))
-  _ = save("font", "out", condensed, [])
+  save("font", "out", condensed, [], :refuse, _ => {})
+}
+
+data LostReport {}
+
+fn replace_sample(can_announce: Bool = true) {
+  condensed = condense(kerning_of(["A / V / -10"]))
+  save("font", "out", condensed, [], :replace([]), _ => {
+    if not can_announce { fail LostReport {} }
+  })
+}
+
+fn result_in(name: Str) -> List<List<u8>?> {
+  ["groups.plist", "kerning.plist"].map(file => Fs.files.get("font/{name}/{file}"))
 }
 
 test "the classes and their kerning are saved in a new folder" {
@@ -26,7 +40,7 @@ test "the classes and their kerning are saved in a new folder" {
 test "groups that aren't classes are copied unchanged, and old classes aren't" {
   io.make_folders("font")
   old_groups = groups_of(["public.kern1.old: A T", "round: o A o", "empty:", "public.kern1: T"])
-  _ = save("font", "out", condense(kerning_of(["A Aacute / V / -80"])), old_groups)
+  save("font", "out", condense(kerning_of(["A Aacute / V / -80"])), old_groups, :refuse, _ => {})
   expect decoded(io.read("font/out/groups.plist")) == dict([
     ("empty", names("")),
     ("public.kern1", names("T")),
@@ -68,4 +82,71 @@ test "a folder that has the draft's name isn't used or removed" {
   Random.below.answer_next(7)
   expect save_sample() fails io.Error { reason: :exists, .. }
   expect Fs.files["{mine}/groups.plist"] == "mine".bytes and not io.exists("font/out")
+}
+
+test "the earlier result stays if a new file reads back differently" {
+  save_sample()
+  before = result_in("out")
+  Plists.read.answer_next(:ok(names("A")))
+  expect replace_sample() fails Garbled { .. }
+  expect result_in("out") == before and io.list_names("font") == ["out"]
+}
+
+test "the earlier result is put back if the report is lost" {
+  save_sample()
+  before = result_in("out")
+  expect replace_sample(can_announce: false) fails LostReport {}
+  expect result_in("out") == before and io.list_names("font") == ["out"]
+}
+
+test "a read-only result isn't replaced" {
+  save_sample()
+  before = result_in("out")
+  file_details.chmod("font/out", 0o555)
+  expect replace_sample() fails io.Error { reason: :denied, .. }
+  expect result_in("out") == before and io.list_names("font") == ["out"]
+}
+
+// Tries to replace a result on a disk that `break_disk` has made faulty. Returns true if it worked.
+fn check_replacing(can_announce: Bool, break_disk: fn()) -> Bool {
+  io.make_folders("font")
+  replace_sample()
+  new = result_in("out")
+  io.remove_tree("font/out")
+  save_sample()
+  before = result_in("out")
+
+  break_disk()
+  replace_sample(can_announce) catch e {
+    match e {
+      earlier.Leftover(:not_put_back(draft, _)) => expect (result_in("out"), result_in(draft))
+          == (before, new)
+        or (result_in("out"), result_in(draft)) == (new, before)
+      earlier.Leftover(:not_removed(_, _)) => expect can_announce and result_in("out") == new
+      else => expect result_in("out") == before
+    }
+
+    return false
+  }
+
+  expect result_in("out") == new and Fs.files.size == 2
+  true
+}
+
+// This is more than a replacement makes, as the tests check.
+const many_calls = 150
+
+test "whichever call fails, I have the earlier result unless the new one is in place" {
+  can_announce = each(true, false)
+  passing = each(0..=many_calls)
+  has_worked = check_replacing(can_announce, () => { Fs.failing_calls = [passing] })
+  if passing == many_calls {
+    expect has_worked == can_announce and not Fs.failing_calls.is_empty()
+  }
+}
+
+test "so I do if putting it back fails too" {
+  (first, second) = (each(0..=30), each(0..3))
+  has_worked = check_replacing(true, () => { Fs.failing_changes = [first, second] })
+  if first == 30 { expect has_worked }
 }
