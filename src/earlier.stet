@@ -23,7 +23,7 @@ pub fn inside(folder: Path, name: Str) -> Path { "{folder}/{name}" }
 
 // Passes if `name` in `folder` is just what a run leaves, and this run hasn't read from it.
 // `inputs` are the paths inside `folder` that it has read.
-pub fn confirm(folder: Path, name: Str, inputs: [Text]) {
+fn confirm(folder: Path, name: Str, inputs: [Text]) {
   target = inside(folder, name)
   if io.stat_no_follow(target)?.kind != :folder { fail Refusal.not_a_folder }
 
@@ -42,6 +42,14 @@ pub fn confirm(folder: Path, name: Str, inputs: [Text]) {
       }
     }
   }
+}
+
+// This is only for advice, so a folder that can't be looked at doesn't count.
+pub fn is_in_the_way(folder: Path, name: Str, inputs: [Text]) -> Bool {
+  claim never uses files except [files.read]
+
+  confirm(folder, name, inputs) catch _ { return false }
+  true
 }
 
 // Puts the folder `draft` in place of the earlier result `name`, and removes that once `announce`

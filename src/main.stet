@@ -104,7 +104,12 @@ claim before output.save(folder, name, _, _) {
 }
 
 // Nothing is written in any other way.
-claim never uses files except [plists.Plists.read, grants.Readable.exists, output.save]
+claim never uses files except [
+  plists.Plists.read,
+  grants.Readable.exists,
+  earlier.is_in_the_way,
+  output.save,
+]
 
 // Condenses the kerning in FOLDER into classes and exceptions, keeping every pair's spacing.
 data Options {
@@ -217,8 +222,11 @@ fn run(options: Options) {
     print_report(findings + ["{outcome.verb} groups.plist and kerning.plist in {destination}"])
   }) catch e {
     fail match e {
-      io.Error { reason: :exists, .. } =>
-        failure(:cannot_start, "{destination} already exists: remove it, or choose another --out")
+      io.Error { reason: :exists, .. } => {
+        is_result = earlier.is_in_the_way(folder, options.out, options.inputs())
+        advice = if is_result { "pass --replace, remove it" } else { "remove it" }
+        failure(:cannot_start, "{destination} already exists: {advice}, or choose another --out")
+      }
       io.Error(error) => failure(:lost_output, "couldn't write {destination}: {error}")
       plists.FileError(error) =>
         failure(:lost_output, "couldn't write {destination}: {error.message}")

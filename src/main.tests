@@ -49,7 +49,8 @@ test "a font is condensed once, and its output isn't replaced unasked" with scen
     expect has_output()
     expect run_command("--folder font/") == CommandResult {
       exit_code: 2,
-      stderr: "kernclass: font/classes already exists: remove it, or choose another --out\n",
+      stderr: "kernclass: font/classes already exists: "
+        + "pass --replace, remove it, or choose another --out\n",
     }
 
     expect run_command("--folder font --out kerning.plist").exit_code == 2
@@ -453,6 +454,24 @@ test "what isn't an earlier result, or is being read, isn't replaced" with scena
     expect run_command("--folder font --replace {options}")
       == CommandResult { exit_code: 2, stderr: "kernclass: won't replace font/{message}\n" }
     expect all_files() == before
+  })
+}
+
+test "--replace is only suggested for a result that it would replace" with scenarios {
+  with_earlier_result(() => {
+    before = all_files()
+    refused = run_command("--folder font --kerning mended.plist")
+    expect refused.exit_code == 2 and refused.stdout == "" and refused.stderr.contains("--replace")
+    expect all_files() == before
+
+    plain = CommandResult {
+      exit_code: 2,
+      stderr: "kernclass: font/classes already exists: remove it, or choose another --out\n",
+    }
+
+    expect run_command(read_result) == plain
+    scenarios.write_file("font/classes/notes.txt", "mine")
+    expect run_command("--folder font") == plain
   })
 }
 
