@@ -60,8 +60,9 @@
   glyph's pairs on that side. These come first, left before right, sorted by glyph.
 - `--replace` is only suggested where `--out` holds an earlier result that the run doesn't read. A
   dry run doesn't look at `--out`.
-- `--replace` exits with 2 on a disk that can't swap two folders in one step, such as NFS, and with
-  3 if the earlier result's folder is read-only.
+- `--replace` exits with 2 on a disk that can't swap two folders in one step, such as NFS, or if an
+  input is a link that leaves the font's folder and comes back, since it can't tell where that ends.
+  It exits with 3 if the earlier result's folder is read-only.
 - If the report can't be printed, the earlier result is put back. A first result stays.
 - If a disk fails so that the earlier result can't be put back, or can't be removed at the very end,
   the run exits with 3 and says where it is.

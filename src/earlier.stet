@@ -12,6 +12,7 @@ pub type Refusal =
   | holds_other(name: Text)
   | lacks(name: Text)
   | holds_input(name: Text)
+  | cannot_follow(name: Text)
   | cannot_swap
 
 // The disk failed while the draft's name may have held the earlier result, or part of it.
@@ -37,10 +38,15 @@ fn confirm(folder: Path, name: Str, inputs: [Text]) {
 
     // Files are compared, and not names, since a link or another spelling can lead to the same one.
     for input in inputs {
-      if io.is_same_file(file_details.resolve_inside(folder, input, :follow), file) {
-        fail Refusal.holds_input(input)
-      }
+      if io.is_same_file(locate(folder, input), file) { fail Refusal.holds_input(input) }
     }
+  }
+}
+
+// Python can follow a link that leaves the folder and comes back, but Stet can't.
+fn locate(folder: Path, input: Str) -> Path {
+  file_details.resolve_inside(folder, input, :follow) catch io.Error { reason: :denied, .. } {
+    fail Refusal.cannot_follow(input)
   }
 }
 

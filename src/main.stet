@@ -219,7 +219,8 @@ fn run(options: Options) {
   destination = "{options.folder.text().trim_suffix("/")}/{options.out}"
   if_taken: output.IfTaken = if options.replace { :replace(options.inputs()) } else { :refuse }
   output.save(folder, options.out, condensed, groups, if_taken, outcome => {
-    print_report(findings + ["{outcome.verb} groups.plist and kerning.plist in {destination}"])
+    last_line = "{outcome.verb} groups.plist and kerning.plist in {destination}"
+    print_report(findings + [last_line], is_replacing: outcome is :replaced)
   }) catch e {
     fail match e {
       io.Error { reason: :exists, .. } => {
@@ -241,10 +242,14 @@ fn run(options: Options) {
   }
 }
 
-fn print_report(lines: [Text]) {
-  io.with_stdout(add => {
-    for line in lines { add("{line}\n") }
-  }) catch e {
+// A closed pipe ends the program on the spot under `with_stdout`, which would leave no chance to
+// put the earlier result back.
+fn print_report(lines: [Text], is_replacing: Bool = false) {
+  text = lines.join("\n") + "\n"
+
+  {
+    if is_replacing { io.write_stdout(text) } else { io.with_stdout(add => add(text)) }
+  } catch e {
     fail failure(:lost_output, "the report is incomplete: {e}")
   }
 }

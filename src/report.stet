@@ -95,6 +95,7 @@ pub fn refusal_reason(refusal: Refusal) -> Text {
     :holds_other(name) => "it holds {name}, which isn't part of an earlier result"
     :lacks(name) => "it has no plain file named {name}, so it isn't an earlier result"
     :holds_input(name) => "it holds {name}, which this run reads"
+    :cannot_follow(name) => "{name} may be in it, by a link that goes outside the font's folder"
     :cannot_swap => "this disk can't swap two folders in one step"
   }
 }

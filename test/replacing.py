@@ -1,0 +1,100 @@
+#!/usr/bin/env python3
+"""Replaces earlier results on a real disk, with real links, pipes and processes."""
+import os
+import shutil
+import subprocess
+from pathlib import Path
+
+from checks import make_font, run, save
+
+glyphs, pairs = make_font()
+mended = {**pairs, ("Aacute", "V"): -80, ("V", "V"): 5, ("W", "V"): 5}
+save("mended", glyphs, mended)
+
+
+def command(folder, *options):
+    return [os.environ["PROGRAM"], "--folder", folder, "--replace", *options]
+
+
+def snapshot(folder):
+    return {str(path.relative_to(folder)): path.is_file() and path.read_bytes() for path in Path(folder).rglob("*")}
+
+
+def mend_after_first_run(folder):
+    save(folder, glyphs, pairs)
+    run(folder)
+    shutil.copy("mended/kerning.plist", folder)
+
+
+def test_same_as_a_first_run():
+    save("first", glyphs, mended)
+    report = run("first").stdout.splitlines()
+    mend_after_first_run("again")
+    assert snapshot("again/classes") != snapshot("first/classes")
+    assert run("again", "--replace", "--kerning", ".//kerning.plist").stdout.splitlines() == [
+        *report[:-1],
+        "Replaced groups.plist and kerning.plist in again/classes",
+    ]
+    assert snapshot("again") == snapshot("first")
+
+
+def test_own_files_are_never_replaced():
+    mend_after_first_run("own")
+    mend_after_first_run("outside")
+    os.mkdir("own/empty")
+    os.symlink("classes", "own/link")
+    os.symlink("nowhere", "own/dangling")
+    os.symlink("../outside/classes", "own/escaping")
+    os.symlink("classes/groups.plist", "own/relative.plist")
+    os.symlink(os.path.abspath("own/classes/groups.plist"), "own/absolute.plist")
+    before = snapshot("own"), snapshot("outside")
+    for out in "kerning.plist", "empty", "link", "dangling", "escaping":
+        assert "won't replace" in run("own", "--replace", "--out", out, exit_code=2).stderr
+    for groups in "classes/groups.plist", "link/groups.plist", "relative.plist", "absolute.plist":
+        assert "which this run reads" in run("own", "--replace", "--groups", groups, exit_code=2).stderr
+    assert (snapshot("own"), snapshot("outside")) == before
+
+
+def test_input_that_is_a_link_to_my_own_file():
+    mend_after_first_run("linked")
+    os.symlink("kerning.plist", "linked/relative.plist")
+    os.symlink(os.path.abspath("linked/kerning.plist"), "linked/absolute.plist")
+    for kerning in "relative.plist", "absolute.plist":
+        run("linked", "--replace", "--kerning", kerning)
+
+
+def test_input_that_cannot_be_followed():
+    mend_after_first_run("far")
+    os.symlink("../far/kerning.plist", "far/mine.plist")
+    os.symlink("../far/classes/groups.plist", "far/groups.plist")
+    before = snapshot("far")
+    assert "groups.plist" in run("far", "--replace", exit_code=2).stderr
+    assert snapshot("far") == before
+
+    os.remove("far/groups.plist")
+    assert "mine.plist may be in it" in run("far", "--replace", "--kerning", "mine.plist", exit_code=2).stderr
+
+
+def test_lost_report():
+    mend_after_first_run("lost")
+    before = snapshot("lost")
+    reader, closed_pipe = os.pipe()
+    os.close(reader)
+    for stdout in closed_pipe, os.open("/dev/full", os.O_WRONLY):
+        done = subprocess.run(command("lost"), stdout=stdout, stderr=subprocess.PIPE, text=True)
+        assert done.returncode == 3 and "the report is incomplete" in done.stderr, done
+        assert snapshot("lost") == before
+
+
+def test_runs_at_once():
+    save("busy", glyphs, pairs)
+    runs = [subprocess.Popen(command("busy"), stdout=subprocess.PIPE, text=True) for _ in range(6)]
+    verbs = [each.communicate()[0].splitlines()[-1].split()[0] for each in runs]
+    assert sorted(verbs) == ["Replaced"] * 5 + ["Wrote"]
+    assert [each.returncode for each in runs] == [0] * 6
+    assert sorted(os.listdir("busy")) == ["classes", "glyphs.plist", "kerning.plist"]
+
+
+for name, test in list(globals().items()):
+    if name.startswith("test_"):
+        test()
