@@ -61,6 +61,23 @@ pub fn is_in_the_way(folder: Path, name: Str, inputs: [Text]) -> Bool {
 // Puts the folder `draft` in place of the earlier result `name`, and removes that once `announce`
 // has succeeded. After any failure but a Leftover, both are as they were.
 pub fn replace<E>(folder: Path, name: Str, draft: Str, inputs: [Text], announce: fn() fails E) {
+  // The folder `name` only ever changes as a whole, and only if it was found to be an earlier
+  // result.
+  claim never uses files except [files.read, io.lock, io.swap, remove_result]
+  claim before io.swap(from, to, _) {
+    from == inside(folder, draft)
+      and to == inside(folder, name)
+      and confirm(folder, name, inputs) returned _
+  }
+
+  // The earlier result is only removed once the new one is in place for good, and then it always
+  // is.
+  claim before remove_result(path) {
+    path == inside(folder, draft) and io.swap returned true and put_back never called
+  }
+
+  claim if succeeds { remove_result returned _ }
+
   // Otherwise putting the earlier result back could undo another run's work.
   _lock = io.lock("{folder}/")
   confirm(folder, name, inputs)

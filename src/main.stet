@@ -103,6 +103,19 @@ claim before output.save(folder, name, _, _) {
   }
 }
 
+// Nothing is replaced without --replace. With it, the files that were read are all protected.
+claim before output.save(_, _, _, _, if_taken) {
+  any cli.read<Options>(_, _, _, _, _) returned options {
+    match if_taken {
+      :refuse => not options.replace
+      :replace(inputs) => options.replace
+        and inputs.has(options.kerning)
+        and inputs.has(options.glyphs)
+        and inputs.has(options.groups else "groups.plist")
+    }
+  }
+}
+
 // Nothing is written in any other way.
 claim never uses files except [
   plists.Plists.read,

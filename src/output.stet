@@ -58,6 +58,18 @@ pub fn save<E>(
     }
   }
 
+  // So does a draft that replaces an earlier result.
+  claim before earlier.replace(parent, replaced, from, inputs) {
+    (parent == folder and replaced == name)
+      and (if_taken is :replace(protected) and inputs == protected)
+      and any fill_draft(_, filled, written, copied) returned _ {
+        from == filled and identical(written, condensed) and copied == old_groups
+      }
+  }
+
+  // Once a swap has been tried, the draft is only thrown away if the earlier result is back.
+  claim before io.remove_tree(_, _) { io.swap never called or earlier.put_back returned _ }
+
   draft = ".draft-{Random.below(1 << 62).hex(16)}"
   draft_path = inside(folder, draft)
   file_details.make_folder(draft_path, mode: 0o777)
