@@ -24,7 +24,22 @@ It prints:
       Wgrave aring is -51, but 13 of 13 similar pairs are -50 (nudged by accident?)
     Wrote groups.plist and kerning.plist in tmp/demo/classes
 
-Slips are kept as they are. To mend one, change your own kerning and run it again.
+Slips are kept as they are. To mend one, change your own kerning and run it again with `--replace`.
+
+## Running it again
+
+`--replace` puts this run's result in place of the earlier one in `--out`, both files in one step,
+and keeps no copy. The report then ends:
+
+    Replaced groups.plist and kerning.plist in tmp/demo/classes
+
+If there's no such folder yet, it makes no difference. A run that stops leaves the earlier result as
+it was, unless the disk fails just as that's being put back or removed. Then you're told where it is.
+
+So that your own files are safe, it only replaces a folder that holds groups.plist and kerning.plist
+and nothing else, and only if the run doesn't read either of them. It can't tell such a folder of
+yours from a result, or see that you've edited one. It needs a disk that can swap two folders, which
+some network disks can't.
 
 ## If your font has classes
 
@@ -60,13 +75,13 @@ new ones for Stet to save. It runs in a sandbox that can read `--folder`, and ca
 | `--kerning FILE` | kerning.plist | A dictionary from left glyphs or classes to dictionaries from right ones to numbers, as in a UFO font. |
 | `--glyphs FILE` | glyphs.plist | An array of glyph names. For a UFO, pass `glyphs/contents.plist`. |
 | `--groups FILE` | groups.plist, if there is one | A dictionary from names to arrays of glyph names. A file that you name must exist. |
-| `--out NAME` | classes | A new folder for groups.plist and kerning.plist, in UFO 3's format. It mustn't exist yet. |
+| `--out NAME` | classes | The folder for groups.plist and kerning.plist, in UFO 3's format. Without `--replace`, it mustn't exist yet. |
 
 `--dry-run` prints the report and writes no files.
 
 It exits with 1 for a faulty value, a missing glyph or class, or a glyph in two classes on one side,
-with 2 for a wrong option, an unreadable file or an `--out` that exists, and with 3 if the output
-couldn't be written.
+with 2 for a wrong option, an unreadable file or an `--out` that exists and isn't to be replaced or
+can't be, and with 3 if the output couldn't be written.
 
 ## How it groups
 
@@ -82,8 +97,8 @@ src/class_table.stet keeps the spacing.
 
 The proofs run from the values that plistlib reads in your files to the values that it reads back
 from the new ones. What those values mean is defined in src/ufo.stet, so read that as part of the
-claims. The main ones are in src/main.stet, src/input.stet, src/groups.stet, src/export.stet and
-src/output.stet.
+claims. The main ones are in src/main.stet, src/input.stet, src/groups.stet, src/export.stet,
+src/output.stet and src/earlier.stet.
 
 **Proved**
 - The table gives every pair the spacing that your kerning and classes give it, including pairs that
@@ -101,9 +116,14 @@ src/output.stet.
   every class in your kerning is in your groups. The check on each file passes exactly when nothing
   is missing, and otherwise finds all that is. A dry run saves nothing, and any other run that
   succeeds has saved the table under the name `--out`.
-- Files and folders are made only by calls that refuse a name that's taken, and the only thing
-  that's ever renamed or removed is the draft folder that the run itself created. That those calls
-  do refuse is up to Stet's library and the system.
+- Without `--replace`, files and folders are made only by calls that refuse a name that's taken, and
+  the only thing that's ever renamed or removed is the draft folder that the run itself created.
+  That those calls do refuse is up to Stet's library and the system.
+- With it, an `--out` that exists is changed only by swapping the whole folder with the finished
+  draft, and only after it has passed the check that it's an earlier result and holds none of the
+  three inputs. The step that removes the earlier result only follows a swap that succeeded and
+  wasn't undone, and no replacement succeeds without it. That a swap is one step is up to the
+  system. The check itself, the removal and putting a result back are only tested.
 
 **Checked on every run**
 
@@ -139,4 +159,7 @@ If either check fails, the run stops and leaves no output.
 - A left glyph's exception never crosses a right glyph's.
 - Which glyphs are grouped, what their classes are named, and what is called a slip.
 - The printing of the report, of faults and of missing glyphs, and the exit codes.
-- A crash or a second run leaves both files or neither.
+- A crash or a second run leaves both files or neither, and with `--replace` both earlier files or
+  both new ones.
+- If the new result or its report can't be written, you still have the earlier one. Each of the
+  replacement's file calls is made to fail in turn.
