@@ -70,3 +70,11 @@ test "a file that arrives during the replacement isn't removed" {
   ) fails Leftover.not_removed(_, _)
   expect io.read_text("font/draft/notes.txt") == "mine"
 }
+
+test "another run is kept out for as long as the swap may be undone" {
+  write_result("font/out", "earlier")
+  write_result("font/draft", "new")
+  replace("font", "out", "draft", [], () => {
+    expect io.lock("font/", wait: 0s) fails io.Error { reason: :busy, .. }
+  })
+}
