@@ -34,7 +34,8 @@ and keeps no copy. The report then ends:
     Replaced groups.plist and kerning.plist in tmp/demo/classes
 
 If there's no such folder yet, it makes no difference. A run that stops leaves the earlier result as
-it was, unless the disk fails just as that's being put back or removed. Then you're told where it is.
+it was, unless the disk fails just as that's being put back or removed. Then you're told where it
+is.
 
 So that your own files are safe, it only replaces a folder that holds groups.plist and kerning.plist
 and nothing else, and only if the run doesn't read either of them. It can't tell such a folder of

@@ -499,6 +499,7 @@ fn with_other_kerning(scene: fn()) {
 }
 
 test "whatever fails, both files are replaced or neither is" with scenarios {
+  set_time_limit(120s)
   with_other_kerning(() => check_all_or_nothing(change_both))
 }
 

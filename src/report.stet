@@ -104,6 +104,7 @@ pub fn leftover_line(leftover: Leftover, destination: Str) -> Text {
   match leftover {
     :not_put_back(draft, cause) =>
       "couldn't write {destination}, and the earlier result may be in {draft} beside it: {cause}"
-    :not_removed(draft, cause) => "replaced {destination}, but couldn't remove the earlier result from {draft} beside it: {cause}"
+    :not_removed(draft, cause) =>
+      "replaced {destination}, but couldn't remove the earlier result from {draft}: {cause}"
   }
 }
