@@ -106,25 +106,25 @@ src/output.stet and src/earlier.stet.
   were never kerned. So no slip is ever corrected. That holds whatever classes the search chooses.
 - Unless you regroup, the table has each of your classes, under its own name and with all its
   glyphs.
-- The values that are made from the table give every pair that same spacing, by UFO 3's lookup. They
-  list a glyph in at most one class on each side, and no class's key is ever a glyph's name. They
-  have each of the table's classes, and their other groups are just yours, unchanged.
-- What plistlib read is accepted as kerning, groups or a glyph list exactly when it has the right
-  shape, valid names, finite numbers, each kerned class on its own side and, in the kerning and the
-  groups, no repeated key. You're only taken to have no groups file if there's no `--groups`, and
-  groups.plist was looked for and not found.
+- The new files give every pair that same spacing, by UFO 3's lookup. They list a glyph in at most
+  one class on each side, and no class can be mistaken for a glyph. They have each of the table's
+  classes, and their other groups are just yours, unchanged.
+- Each of your files passes its own check exactly when it has the right shape, valid names, finite
+  numbers and each kerned class on its own side. Only the glyph list may repeat a key.
+- You're only taken to have no groups file if there's no `--groups`, and groups.plist wasn't found.
 - Nothing is saved unless every glyph in your kerning and groups is in the `--glyphs` file, and
-  every class in your kerning is in your groups. The check on each file passes exactly when nothing
-  is missing, and otherwise finds all that is. A dry run saves nothing, and any other run that
-  succeeds has saved the table under the name `--out`.
-- Without `--replace`, files and folders are made only by calls that refuse a name that's taken, and
-  the only thing that's ever renamed or removed is the draft folder that the run itself created.
-  That those calls do refuse is up to Stet's library and the system.
-- With it, an `--out` that exists is changed only by swapping the whole folder with the finished
-  draft, and only after it has passed the check that it's an earlier result and holds none of the
-  three inputs. The step that removes the earlier result only follows a swap that succeeded and
-  wasn't undone, and no replacement succeeds without it. That a swap is one step is up to the
-  system. The check itself, the removal and putting a result back are only tested.
+  every class in your kerning is in your groups. The check on each file finds all that's missing,
+  and nothing else.
+- A dry run saves nothing. Any other run that succeeds has written the table in a draft folder, and
+  then given that folder the name `--out`.
+- Without `--replace`, nothing is overwritten, and only the run's own draft is renamed or removed.
+- With `--replace`, the finished draft is only swapped with `--out` after a check that `--out` is an
+  earlier result and holds none of the run's inputs. A replacement that succeeds has made the swap,
+  and then run the step that removes the earlier result.
+
+**It isn't proved that `--replace` deletes only what it should.** The check on `--out`, the removal,
+and putting the earlier result back after a failure are only tested. The rules about files also rely
+on Stet's library and the system to refuse a name that's taken, and to swap two folders in one step.
 
 **Checked on every run**
 
