@@ -507,3 +507,36 @@ test "two runs that replace at once act as if one ran after the other" with scen
   out = each("classes", "fresh")
   with_other_kerning(() => check_concurrent("{change_both} --out {out}", "{mend} --out {out}"))
 }
+
+// Neither replaces `out` nor suggests it, and names `file` as being in the way.
+fn expect_protected(out: Str, file: Str) {
+  before = all_files()
+  unasked = run_command("--folder font --out {out}")
+  expect unasked.exit_code == 2 and not unasked.stderr.contains("--replace")
+
+  refused = run_command("--folder font --out {out} --replace")
+  expect refused.exit_code == 2 and refused.stdout == ""
+  expect refused.stderr.contains("font/{out}") and refused.stderr.contains(file)
+  expect all_files() == before
+}
+
+test "a folder of my own two files isn't replaced, and can still be read" with scenarios {
+  with_earlier_result(() => {
+    for name in ["groups.plist", "kerning.plist"] {
+      scenarios.write_file("font/bold/{name}", all_files()["font/{name}"])
+    }
+
+    expect_protected("bold", "groups.plist")
+    expect_report("{read_result.replace("classes", "bold")} --dry-run", slipped_findings)
+  })
+}
+
+test "a result in which I've changed a number isn't replaced, and can still be read"
+    with scenarios {
+  with_earlier_result(() => {
+    edited = kerning_value(["public.kern1.A / V / -75"])
+    scenarios.write_file("font/classes/kerning.plist", encoded(edited))
+    expect_protected("classes", "kerning.plist")
+    expect_report("{read_result} --dry-run", mended_findings)
+  })
+}
