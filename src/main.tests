@@ -540,3 +540,43 @@ test "a result in which I've changed a number isn't replaced, and can still be r
     expect_report("{read_result} --dry-run", mended_findings)
   })
 }
+
+type Edit =
+  | flip_bit(at: u16)
+  | insert(at: u16, byte: u8)
+  | delete(at: u16)
+  | cut_off(at: u16)
+  | append(byte: u8)
+  | copy_from_other_result
+  | copy_its_partner
+  | remove_file
+
+test "a result isn't replaced once either file has changed in any way" (
+  is_groups: Bool,
+  change: Edit,
+) with scenarios {
+  with_other_kerning(() => {
+    expect run_command("{change_both} --out other").exit_code == 0
+    name = if is_groups { "groups.plist" } else { "kerning.plist" }
+    partner = if is_groups { "kerning.plist" } else { "groups.plist" }
+    var contents = copy all_files()["font/classes/{name}"]
+    size = contents.size
+    match change {
+      :flip_bit(at) => contents[Int(at) % size] ^= 1
+      :insert(at, byte) => contents.insert(Int(at) % size, byte)
+      :delete(at) => _ = contents.remove(Int(at) % size)
+      :cut_off(at) => contents.truncate(Int(at) % size)
+      :append(byte) => contents.push(byte)
+      :copy_from_other_result => contents = copy all_files()["font/other/{name}"]
+      :copy_its_partner => contents = copy all_files()["font/classes/{partner}"]
+      :remove_file => {}
+    }
+
+    scenarios.write_file("font/classes/{name}", contents)
+    if change is :remove_file {
+      scenarios.main_host().edit_disk(disk => { _ = disk.files.swap_remove("font/classes/{name}") })
+    }
+
+    expect_protected("classes", name)
+  })
+}
