@@ -1,11 +1,7 @@
 # Notes
 
 ## Open questions
-- **What counts as an earlier result?** A folder that holds groups.plist and kerning.plist as plain
-  files and nothing else, not even a `.DS_Store`. `--replace` refuses any other `--out` that exists,
-  by rule 6. A result carries no mark, so a folder of mine with just those two files passes for one.
-- **May a run replace the result that it reads?** No: a file that `--kerning`, `--groups` or
-  `--glyphs` leads to is taken to be mine, and may have my mends in it. Choose another `--out`.
+None.
 
 ## Rules that must always hold
 1. Every pair keeps the spacing that my kerning and classes gave it, unkerned pairs included.
@@ -13,7 +9,8 @@
 3. The program forms a class only when it shortens the table.
 4. If my kerning or a group names a glyph that I don't have, I'm told, and nothing is written.
 5. A likely slip is pointed out, and never corrected for me.
-6. My own files are never changed, and Python reaches nothing outside the folder I gave.
+6. My own files, and my edits to a result, are never changed or lost. Python reaches nothing outside
+   the folder I gave.
 7. Unless I ask to regroup, each of my classes comes out under its own name with all its glyphs. My
    other groups always come out unchanged.
 8. I never find one file from the earlier result beside one from the new result.
@@ -58,6 +55,8 @@
 - A glyph that I put in a class, and that's spaced 0 throughout that side, is one slip if at least
   half of the class as written, newcomers included, is kerned there. It replaces any for that
   glyph's pairs on that side. These come first, left before right, sorted by glyph.
+- A folder whose two files come from different results isn't an earlier result. Nor is one with a
+  file that can't be read, or with a `.DS_Store` that's a folder or a link.
 - `--replace` is only suggested where `--out` holds an earlier result that the run doesn't read. A
   dry run doesn't look at `--out`.
 - `--replace` exits with 2 on a disk that can't swap two folders in one step, such as NFS, or if an

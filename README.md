@@ -37,10 +37,14 @@ If there's no such folder yet, it makes no difference. A run that stops leaves t
 it was, unless the disk fails just as that's being put back or removed. Then you're told where it
 is.
 
-So that your own files are safe, it only replaces a folder that holds groups.plist and kerning.plist
-and nothing else, and only if the run doesn't read either of them. It can't tell such a folder of
-yours from a result, or see that you've edited one. It needs a disk that can swap two folders, which
-some network disks can't.
+So that your own files are safe, it only replaces a result that this program wrote, with both files
+unchanged since, and only if the run doesn't read either of them. The folder may hold nothing else
+but a `.DS_Store`, which goes with it. Otherwise it exits with 2, names what's in the way, and
+changes nothing. It needs a disk that can swap two folders, which some network disks can't.
+
+It knows a result by a mark: each file ends with an XML comment that holds checksums. That has two
+limits. A result from before there were marks can still be read, but isn't replaced. And an exact
+copy of a result passes for one.
 
 ## If your font has classes
 

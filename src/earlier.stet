@@ -4,13 +4,20 @@ must only panic explicitly
 import file_details
 import io
 import unix { FileInfo }
+import ./mark
 
 const file_names: List<Text> = ["groups.plist", "kerning.plist"]
+
+// The Mac's Finder leaves this in a folder that it shows. It goes with the result.
+const finder_file = ".DS_Store"
 
 pub type Refusal =
   | not_a_folder
   | holds_other(name: Text)
   | lacks(name: Text)
+  | changed(name: Text)
+  | unreadable(name: Text)
+  | mismatched
   | holds_input(name: Text)
   | cannot_follow(name: Text)
   | cannot_swap
@@ -26,21 +33,49 @@ pub fn inside(folder: Path, name: Str) -> Path { "{folder}/{name}" }
 // `inputs` are the paths inside `folder` that it has read.
 fn confirm(folder: Path, name: Str, inputs: [Text]) {
   target = inside(folder, name)
-  if io.stat_no_follow(target)?.kind != :folder { fail Refusal.not_a_folder }
+  confirm_untouched(target)
 
-  for found in io.list_names(target) {
-    if not file_names.has(found) { fail Refusal.holds_other(found) }
-  }
-
+  // Files are compared, and not names, since a link or another spelling can lead to the same one.
   for file_name in file_names {
-    file = inside(target, file_name)
-    if io.stat_no_follow(file)?.kind != :file { fail Refusal.lacks(file_name) }
-
-    // Files are compared, and not names, since a link or another spelling can lead to the same one.
     for input in inputs {
-      if io.is_same_file(locate(folder, input), file) { fail Refusal.holds_input(input) }
+      if io.is_same_file(locate(folder, input), inside(target, file_name)) {
+        fail Refusal.holds_input(input)
+      }
     }
   }
+}
+
+// Passes if the folder holds the two files of one result, as they were written, and nothing of the
+// designer's.
+fn confirm_untouched(path: Path) {
+  if io.stat_no_follow(path)?.kind != :folder { fail Refusal.not_a_folder }
+
+  names = io.list_names(path)
+  for name in names {
+    is_expected = file_names.has(name) or (name == finder_file and is_plain_file(path, name))
+    if not is_expected { fail Refusal.holds_other(name) }
+  }
+
+  // A file that's in the way is named before one that's missing.
+  ids = Set.of(names.filter(name => file_names.has(name)).map(name => result_id_of(path, name)))
+  for name in file_names {
+    if not names.has(name) { fail Refusal.lacks(name) }
+  }
+
+  if ids.size > 1 { fail Refusal.mismatched }
+}
+
+fn result_id_of(folder: Path, name: Str) -> Text {
+  if not is_plain_file(folder, name) { fail Refusal.lacks(name) }
+  contents = io.read(inside(folder, name)) catch io.Error { reason: :denied, .. } {
+    fail Refusal.unreadable(name)
+  }
+
+  mark.id_if_unchanged(name, contents) else fail Refusal.changed(name)
+}
+
+fn is_plain_file(folder: Path, name: Str) -> Bool {
+  io.stat_no_follow(inside(folder, name))?.kind == :file
 }
 
 // Python can follow a link that leaves the folder and comes back, but Stet can't.
@@ -111,5 +146,6 @@ fn put_back(before: io.Stat, draft: Path, target: Path) {
 // This goes by name, so as not to take a file that was put in the folder after it was confirmed.
 fn remove_result(path: Path) {
   for name in file_names { io.remove(inside(path, name)) }
+  io.remove(inside(path, finder_file))
   io.remove(path)
 }

@@ -2,12 +2,15 @@ import system { FakeDisk }
 
 fn write_result(folder: Path, contents: Str) {
   io.make_folders(folder)
-  for name in file_names { io.save(inside(folder, name), contents) }
+  id = mark.result_id(contents, contents)
+  for name in file_names {
+    io.save(inside(folder, name), mark.marked(name, contents, id))
+  }
 }
 
 with Fs, Disk, FileInfo, FileControl = FakeDisk.new()
 
-test "a folder with just the two files is an earlier result" {
+test "a folder with just the two marked files is an earlier result" {
   write_result("font/out", "earlier")
   io.save("font/kerning.plist", "earlier")
   confirm("font", "out", ["kerning.plist", "./kerning.plist", "groups.plist"])
@@ -25,6 +28,23 @@ test "a folder that holds anything more isn't an earlier result" {
   name = each("notes.txt", ".hidden")
   io.save(inside("font/out", name), "mine")
   expect confirm("font", "out", []) fails Refusal.holds_other(name)
+}
+
+test "a .DS_Store that isn't a plain file is mine" {
+  write_result("font/out", "earlier")
+  if each(true, false) {
+    io.make_folders("font/out/.DS_Store")
+  } else {
+    file_details.make_symlink("groups.plist", "font/out/.DS_Store")
+  }
+
+  expect confirm("font", "out", []) fails Refusal.holds_other(".DS_Store")
+}
+
+test "a file that can't be read may be mine" {
+  write_result("font/out", "earlier")
+  file_details.chmod("font/out/kerning.plist", 0)
+  expect confirm("font", "out", []) fails Refusal.unreadable("kerning.plist")
 }
 
 test "both names have to be plain files" {

@@ -18,7 +18,10 @@ pub fn encoded(value: Value) -> List<u8> {
   contents
 }
 
-pub fn decoded(contents: [u8]) -> Value? { bytes.try_decode<Stored>(contents)?.value }
+// Like plistlib, it passes over a comment at the end.
+pub fn decoded(contents: [u8]) -> Value? {
+  bytes.try_decode<Stored>(contents.cut_bytes("<!--").0)?.value
+}
 
 pub data FakePlists {}
 

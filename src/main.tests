@@ -1,6 +1,6 @@
 // These tests run main on a simulated machine, with a fake in place of Python.
 import server/scenarios { CommandResult, check_all_or_nothing, check_concurrent, run_command }
-import ./fake_plists { FakePlists, encoded }
+import ./fake_plists { FakePlists, decoded, encoded }
 import ./helpers { dict, groups_value, kerning_value, names }
 import ./plists { Plists, Value }
 
@@ -38,6 +38,10 @@ const findings = """
 
 fn has_output() -> Bool {
   scenarios.read_file_bytes("font/classes/kerning.plist") is not none
+}
+
+fn written_groups() -> Value? {
+  decoded(try scenarios.read_file_bytes("font/classes/groups.plist"))
 }
 
 test "a font is condensed once, and its output isn't replaced unasked" with scenarios {
@@ -148,7 +152,7 @@ test "my classes are kept unless I regroup, and my other groups always are" with
   with_font(() => {
     scenarios.write_file("font/groups.plist", encoded(dict([mine, other])))
     expect run_command("--folder font{option}").exit_code == 0
-    expect scenarios.read_file_bytes("font/classes/groups.plist") == encoded(written)
+    expect written_groups() == written
   })
 }
 
@@ -238,12 +242,12 @@ test "my classes are built on, and the output can be read again" with scenarios 
       wrote,
     ])
 
-    expect scenarios.read_file_bytes("font/classes/groups.plist") == encoded(groups_value([
+    expect written_groups() == groups_value([
       "capitals: T A V",
       "public.kern1.A_left: Aacute A Acircumflex Agrave",
       "public.kern1.T: T Tcaron",
       "public.kern2.V: V W",
-    ]))
+    ])
 
     expect_report(
       "--folder font --kerning classes/kerning.plist --groups classes/groups.plist --out again",
@@ -436,7 +440,10 @@ test "what isn't an earlier result, or is being read, isn't replaced" with scena
   (options, message) = each(
     ("--out mended.plist", "mended.plist: it's a file or a link, and not an earlier result"),
     ("--out glyphs", "glyphs: it holds A.glif, which isn't part of an earlier result"),
-    ("--out old", "old: it has no plain file named groups.plist, so it isn't an earlier result"),
+    (
+      "--out old",
+      "old: kerning.plist has been changed, or wasn't written by this version of kernclass",
+    ),
     (
       "--kerning classes/kerning.plist",
       "classes: it holds classes/kerning.plist, which this run reads",
@@ -538,6 +545,16 @@ test "a result in which I've changed a number isn't replaced, and can still be r
     scenarios.write_file("font/classes/kerning.plist", encoded(edited))
     expect_protected("classes", "kerning.plist")
     expect_report("{read_result} --dry-run", mended_findings)
+  })
+}
+
+test "a .DS_Store goes with the result" with scenarios {
+  with_earlier_result(() => {
+    before = all_files()
+    scenarios.write_file("font/classes/.DS_Store", "Bud1\n")
+    expect run_command("--folder font").stderr.contains("--replace")
+    expect_report(mend, mended_findings + [replaced])
+    expect all_files().keys().sorted() == before.keys().sorted()
   })
 }
 

@@ -8,6 +8,7 @@ import ./class_table { ClassTable }
 import ./earlier { inside }
 import ./export { equal_files, equal_groups, files_of, has_every_group, stands_for }
 import ./groups { Group }
+import ./mark
 import ./plists { Plists, Value }
 
 // What plistlib wrote isn't what it was given.
@@ -110,15 +111,23 @@ fn fill_draft(folder: Path, draft: Str, condensed: ClassTable, old_groups: [Grou
   }
 
   files = files_of(condensed, old_groups)
-  groups = write_and_check(folder, draft, "groups.plist", files.groups)
-  kerning = write_and_check(folder, draft, "kerning.plist", files.kerning)
+  groups_xml = plists.to_xml("groups.plist", files.groups)
+  kerning_xml = plists.to_xml("kerning.plist", files.kerning)
+  id = mark.result_id(groups_xml, kerning_xml)
+  write_marked(folder, draft, "groups.plist", groups_xml, id)
+  write_marked(folder, draft, "kerning.plist", kerning_xml, id)
+
+  groups = read_back(folder, draft, "groups.plist", files.groups)
+  kerning = read_back(folder, draft, "kerning.plist", files.kerning)
   proof equal_files(files, groups, kerning, condensed)
   proof equal_groups(groups, files.groups, condensed, old_groups)
 }
 
-// Returns what it read back.
-fn write_and_check(folder: Path, draft: Str, name: Str, value: Value) -> Value {
-  io.save_new("{folder}/{draft}/{name}", plists.to_xml(name, value))
+fn write_marked(folder: Path, draft: Str, name: Str, xml: [u8], id: Str) {
+  io.save_new("{folder}/{draft}/{name}", mark.marked(name, xml, id))
+}
+
+fn read_back(folder: Path, draft: Str, name: Str, value: Value) -> Value {
   found = plists.read(grants.readable(folder), "{draft}/{name}")
   if found != value { fail Garbled { name } }
   found

@@ -93,7 +93,11 @@ pub fn refusal_reason(refusal: Refusal) -> Text {
   match refusal {
     :not_a_folder => "it's a file or a link, and not an earlier result"
     :holds_other(name) => "it holds {name}, which isn't part of an earlier result"
-    :lacks(name) => "it has no plain file named {name}, so it isn't an earlier result"
+    :lacks(name) =>
+      "it has no plain file named {name}, and a result has both groups.plist and kerning.plist"
+    :changed(name) => "{name} has been changed, or wasn't written by this version of kernclass"
+    :unreadable(name) => "{name} can't be read, so it may be yours"
+    :mismatched => "its groups.plist and kerning.plist come from different results"
     :holds_input(name) => "it holds {name}, which this run reads"
     :cannot_follow(name) => "{name} may be in it, by a link that goes outside the font's folder"
     :cannot_swap => "this disk can't swap two folders in one step"

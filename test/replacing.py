@@ -1,6 +1,7 @@
 #!/usr/bin/env python3
 """Replaces earlier results on a real disk, with real links, pipes and processes."""
 import os
+import plistlib
 import shutil
 import subprocess
 from pathlib import Path
@@ -53,6 +54,19 @@ def test_own_files_are_never_replaced():
     for groups in "classes/groups.plist", "link/groups.plist", "relative.plist", "absolute.plist":
         assert "which this run reads" in run("own", "--replace", "--groups", groups, exit_code=2).stderr
     assert (snapshot("own"), snapshot("outside")) == before
+
+
+def test_edited_or_unmarked_result():
+    mend_after_first_run("edited")
+    path = Path("edited/classes/kerning.plist")
+    written = path.read_bytes()
+    for contents in written.replace(b"-80", b"-75", 1), plistlib.dumps(plistlib.loads(written), sort_keys=False):
+        path.write_bytes(contents)
+        before = snapshot("edited")
+        assert "--replace" not in run("edited", exit_code=2).stderr
+        assert "edited/classes: kerning.plist" in run("edited", "--replace", exit_code=2).stderr
+        run("edited", "--kerning", "classes/kerning.plist", "--groups", "classes/groups.plist", "--dry-run")
+        assert snapshot("edited") == before
 
 
 def test_input_that_is_a_link_to_my_own_file():
