@@ -597,3 +597,19 @@ test "a result isn't replaced once either file has changed in any way" (
     expect_protected("classes", name)
   })
 }
+
+test "a result's kerning isn't read with the groups at the top unless I ask" with scenarios {
+  lines: List<Str> = ["public.kern1.A Agrave Aring Atilde / V / -80"]
+  with_classes("A Aacute Agrave Aring Atilde V", ["public.kern1.A: A Aacute"], lines, () => {
+    expect run_command("--folder font").exit_code == 0
+    before = all_files()
+    expect run_command("--folder font --kerning classes/kerning.plist --out again")
+      == CommandResult {
+        exit_code: 2,
+        stderr: "kernclass: classes/kerning.plist may go with classes/groups.plist: "
+          + "choose its groups with --groups\n",
+      }
+
+    expect all_files() == before
+  })
+}
