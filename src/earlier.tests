@@ -2,7 +2,7 @@ import system { FakeDisk }
 
 fn write_result(folder: Path, contents: Str) {
   io.make_folders(folder)
-  id = mark.result_id(contents, contents)
+  id = mark.result_id(contents)
   for name in file_names {
     io.save(inside(folder, name), mark.marked(name, contents, id))
   }

@@ -7,10 +7,9 @@ import sha256 { sha256 }
 
 const opening = "<!-- kernclass result "
 
-// The id depends only on the contents, so that the same input always gives the same files.
-pub fn result_id(groups: [u8], kerning: [u8]) -> Text {
-  codec.hex(sha256(concat([sha256(groups), sha256(kerning)])))
-}
+// Two results with the same kerning share an id. A file from each is then an exact copy of the one
+// that the groups came from.
+pub fn result_id(kerning_xml: [u8]) -> Text { codec.hex(sha256(kerning_xml)) }
 
 pub fn marked(file_name: Str, xml: [u8], id: Str) -> List<u8> {
   checksum = codec.hex(sha256(concat(["{file_name} {id}\n", xml])))
@@ -26,7 +25,7 @@ pub fn id_if_unchanged(file_name: Str, contents: [u8]) -> Text? {
 }
 
 test "any contents are unchanged once they're marked, under that name alone" (xml: List<u8>) {
-  id = result_id(xml, [])
+  id = result_id(xml)
   contents = marked("groups.plist", xml, id)
   expect id_if_unchanged("groups.plist", contents) == id
   expect id_if_unchanged("kerning.plist", contents) is none

@@ -113,7 +113,7 @@ fn fill_draft(folder: Path, draft: Str, condensed: ClassTable, old_groups: [Grou
   files = files_of(condensed, old_groups)
   groups_xml = plists.to_xml("groups.plist", files.groups)
   kerning_xml = plists.to_xml("kerning.plist", files.kerning)
-  id = mark.result_id(groups_xml, kerning_xml)
+  id = mark.result_id(kerning_xml)
   write_marked(folder, draft, "groups.plist", groups_xml, id)
   write_marked(folder, draft, "kerning.plist", kerning_xml, id)
 
