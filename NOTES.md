@@ -1,7 +1,8 @@
 # Notes
 
 ## Open questions
-None.
+- **Is a link to a file in a subfolder "in" that subfolder?** Taken to be so, since the same kerning
+  could be lost: if there's a groups.plist beside the link or beside its file, I must pass `--groups`.
 
 ## Rules that must always hold
 1. Every pair keeps the spacing that my kerning and classes gave it, unkerned pairs included.
@@ -44,6 +45,9 @@ None.
   `public.kern1.` or `public.kern2.`.
 - XML can't hold U+FFFE, U+FFFF or most control characters. If a name that's to be written has one,
   the run exits with 3 and leaves no output. A dry run doesn't notice.
+- A subfolder's groups.plist isn't its own if it and the top folder's lead to one file. A subfolder
+  that's a link out of the font's folder and back can't be looked in, so it needs `--groups`. A
+  kerning file that's such a link counts only where the link is.
 - A missing glyph is reported even if its pairs are all 0, or it's listed with none.
 - An exception for a glyph against a class never crosses one for a class against a glyph, so the
   spacing doesn't depend on which of those a font tool prefers. That can take more entries than I

@@ -82,6 +82,9 @@ new ones for Stet to save. It runs in a sandbox that can read `--folder`, and ca
 | `--groups FILE` | groups.plist, if there is one | A dictionary from names to arrays of glyph names. A file that you name must exist. |
 | `--out NAME` | classes | The folder for groups.plist and kerning.plist, in UFO 3's format. Without `--replace`, it mustn't exist yet. |
 
+If `--kerning` names a file in a subfolder that has its own groups.plist, as a result does, you have
+to choose with `--groups`. Otherwise it exits with 2, even in a dry run or with `--regroup`.
+
 `--dry-run` prints the report and writes no files.
 
 It exits with 1 for a faulty value, a missing glyph or class, or a glyph in two classes on one side,

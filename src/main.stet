@@ -19,6 +19,7 @@ import ./plists
 import ./report
 import ./savings { every_new_class_shortens }
 import ./slips
+import ./subfolder
 import ./ufo
 
 // The groups are those in the file that --groups names, or else in groups.plist. They're only taken
@@ -31,6 +32,14 @@ claim before input.group_list(groups) {
       or (options.groups is none
         and grants.Readable.exists(name: "groups.plist") returned false
         and ufo.entries(groups).is_empty())
+  }
+}
+
+// Without --groups, they're only used once a look beside the kerning has found no others.
+claim before input.group_list(_) {
+  any cli.read<Options>(_, _, _, _, _) returned options {
+    options.groups is not none
+      or subfolder.own_groups(options.folder.path(), options.kerning) returned none
   }
 }
 
@@ -120,6 +129,7 @@ claim before output.save(_, _, _, _, if_taken) {
 claim never uses files except [
   plists.Plists.read,
   grants.Readable.exists,
+  subfolder.own_groups,
   earlier.is_in_the_way,
   output.save,
 ]
@@ -174,6 +184,19 @@ fn read_plist(sandbox: grants.Readable, name: Str) -> plists.Value {
   plists.read(sandbox, name) catch e { fail failure(:cannot_start, "{name}: {e.message}") }
 }
 
+fn confirm_choice_of_groups(options: Options) {
+  if options.groups is not none { return }
+
+  found = subfolder.own_groups(options.folder.path(), options.kerning) catch e {
+    fail failure(:cannot_start, "{e}")
+  }
+
+  if found is some(groups) {
+    advice = "choose its groups with --groups"
+    fail failure(:cannot_start, "{options.kerning} may go with {groups}: {advice}")
+  }
+}
+
 // A font needn't have a groups.plist, but a file that --groups names has to be there.
 fn read_groups(sandbox: grants.Readable, options: Options) -> plists.Value {
   name = options.groups_name()
@@ -217,6 +240,7 @@ fn run(options: Options) {
   claim if options.dry_run { output.save never called }
   claim if succeeds and not options.dry_run { output.save returned _ }
 
+  confirm_choice_of_groups(options)
   folder = options.folder.path()
   Font { groups, classes, kerning, entry_count } = read_font(grants.readable(folder), options)
   given = if options.regroup { GivenClasses {} } else { classes }

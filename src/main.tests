@@ -445,7 +445,7 @@ test "what isn't an earlier result, or is being read, isn't replaced" with scena
       "old: kerning.plist has been changed, or wasn't written by this version of kernclass",
     ),
     (
-      "--kerning classes/kerning.plist",
+      "--kerning classes/kerning.plist --groups groups.plist",
       "classes: it holds classes/kerning.plist, which this run reads",
     ),
     (
