@@ -613,3 +613,65 @@ test "a result's kerning isn't read with the groups at the top unless I ask" wit
     expect all_files() == before
   })
 }
+
+// Each call that Python makes for a file in `classes` finds the next of these folders there.
+data WhileReplaced { folders: List<Text> }
+
+fn WhileReplaced.redirect(edit self, name: Str) -> Text {
+  file = name.strip_prefix("classes/") else return name
+  "{@folders.remove(0)}/{file}"
+}
+
+WhileReplaced is Plists {
+  fn read(edit self, folder: grants.Readable, name: Str) -> Plists.read {
+    with Plists = FakePlists {} { Plists.read(folder, @redirect(name)) }
+  }
+
+  fn to_xml(self, value: Value) -> Plists.to_xml { :ok(encoded(value)) }
+}
+
+fn main_while_replaced() -> u8 {
+  timeline = io.read_text("font/timeline") catch _ { return main_without_python() }
+  with Plists = WhileReplaced { folders: timeline.words().map(name => "{name}") } { main() }
+}
+
+// Agrave is -40 in mended.plist, and -80 in kerning.plist. Their results differ in both files.
+fn with_two_kernings(scene: fn()) {
+  lines: List<Str> = ["A Aacute Agrave / V W / -80"]
+  scenarios.run(main_while_replaced, autostart: false, () => {
+    scenarios.write_file("font/glyphs.plist", encoded(names("A Aacute Agrave V W")))
+    scenarios.write_file("font/kerning.plist", encoded(kerning_value(lines)))
+    mended = kerning_value(lines + ["Agrave / V W / -40"])
+    scenarios.write_file("font/mended.plist", encoded(mended))
+    scene()
+  })
+}
+
+fn write_result(out: Str, kerning: Str) {
+  expect run_command("--folder font --kerning {kerning} --out {out}").exit_code == 0
+}
+
+fn result_in(out: Str) -> List<List<u8>?> {
+  ["groups.plist", "kerning.plist"].map(name => scenarios.read_file_bytes("font/{out}/{name}"))
+}
+
+// The run has to come to one of those results again, or else stop because there were several.
+fn check_reading(timeline: [Text]) {
+  scenarios.write_file("font/timeline", timeline.join(" "))
+  before = all_files()
+  done = run_command("{read_result} --out again")
+  if done.exit_code == 0 {
+    expect timeline.any(out => result_in(out) == result_in("again"))
+  } else {
+    expect done.exit_code == 2 and done.stderr.contains("changed while it was being read")
+    expect Set.of(timeline).size > 1 and all_files() == before
+  }
+}
+
+test "a result that's replaced between its two files loses no kerning" with scenarios {
+  with_two_kernings(() => {
+    write_result("earlier", "mended.plist")
+    write_result("new", "kerning.plist")
+    check_reading(["earlier", "new", "new", "new"])
+  })
+}
