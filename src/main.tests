@@ -675,3 +675,27 @@ test "a result that's replaced between its two files loses no kerning" with scen
     check_reading(["earlier", "new", "new", "new"])
   })
 }
+
+test "nor does one that's replaced or put back at any moments" with scenarios {
+  set_time_limit(120s)
+  with_two_kernings(() => {
+    write_result("first", each("kerning.plist", "mended.plist"))
+    var timeline: List<Text> = ["first"], current: Text = "first", swapped_out: Text? = none
+    for step in 1..=3 {
+      if swapped_out is some(out) and each(false, true) {
+        current = out
+        swapped_out = none
+      }
+
+      if each(false, true) {
+        swapped_out = current
+        current = "result{step}"
+        write_result(current, each("kerning.plist", "mended.plist"))
+      }
+
+      timeline.push(current)
+    }
+
+    check_reading(timeline)
+  })
+}
