@@ -14,7 +14,8 @@
    the folder I gave.
 7. Unless I ask to regroup, each of my classes comes out under its own name with all its glyphs. My
    other groups always come out unchanged.
-8. I never find one file from the earlier result beside one from the new result.
+8. I never find one file from the earlier result beside one from the new result. Nor does a run that
+   reads a result while it's replaced ever use one of each.
 9. If the new result can't be written, I still have the earlier one.
 
 ## Other rules
@@ -48,6 +49,8 @@
 - A subfolder's groups.plist isn't its own if it and the top folder's lead to one file. A subfolder
   that's a link out of the font's folder and back can't be looked in, so it needs `--groups`. A
   kerning file that's such a link counts only where the link is.
+- If the groups or the kerning are replaced or changed just as they're read, the run exits with 2 and
+  tells me to run it again. It doesn't wait for the other run, or try again by itself.
 - A missing glyph is reported even if its pairs are all 0, or it's listed with none.
 - An exception for a glyph against a class never crosses one for a class against a glyph, so the
   spacing doesn't depend on which of those a font tool prefers. That can take more entries than I

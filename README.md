@@ -46,6 +46,9 @@ It knows a result by a mark: each file ends with an XML comment that holds check
 limits. A result from before there were marks can still be read, but isn't replaced. And an exact
 copy of a result passes for one.
 
+A run that reads a result just as it's replaced gets both earlier files or both new ones, or else
+exits with 2 and tells you to run it again.
+
 ## If your font has classes
 
 Groups whose names begin with `public.kern1.` are left classes, and `public.kern2.` right classes.

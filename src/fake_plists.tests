@@ -3,7 +3,7 @@ import bytes { Bytes }
 import glue
 import grants
 import sim
-import ./plists { Plists, Value }
+import ./plists { Plists, Value, Version }
 
 data Stored { value: Value }
 
@@ -28,7 +28,13 @@ pub data FakePlists {}
 pub FakePlists is Plists {
   fn read(self, folder: grants.Readable, name: Str) -> Plists.read {
     contents = folder.read(name) catch e { return :failed(glue.LibraryError { message: "{e}" }) }
-    :ok(decoded(contents) else return :failed(glue.LibraryError { message: "Invalid file" }))
+    value = decoded(contents) else return :failed(glue.LibraryError { message: "Invalid file" })
+    :ok((value, Version { stamp: name }))
+  }
+
+  fn version(self, _folder: grants.Readable, name: Str) -> Plists.version {
+    if sim.should_fail("stat fails") { return :failed(glue.LibraryError { message: "failed" }) }
+    :ok(Version { stamp: name })
   }
 
   fn to_xml(self, value: Value) -> Plists.to_xml {

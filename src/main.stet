@@ -26,7 +26,7 @@ import ./ufo
 // to be empty if there's no such option and no such file.
 claim before input.group_list(groups) {
   any cli.read<Options>(_, _, _, _, _) returned options {
-    (any plists.Plists.read(_, name) returned :ok(found) {
+    (any plists.Plists.read(_, name) returned :ok((found, _)) {
       name == (options.groups else "groups.plist") and identical(groups, found)
     })
       or (options.groups is none
@@ -43,13 +43,27 @@ claim before input.group_list(_) {
   }
 }
 
+// The kerning is only used once its file, and any groups file, have been found a second time in the
+// version that was read.
+claim before input.kerning_file(_) {
+  any cli.read<Options>(_, _, _, _, _) returned options {
+    every plists.Plists.read(_, name) returned answer {
+      if name != options.glyphs and answer is :ok((_, version)) {
+        any plists.Plists.version(_, again) returned :ok(found) {
+          again == name and found == version
+        }
+      }
+    }
+  }
+}
+
 // Nothing is saved unless every name in the file that --kerning names is a glyph in the one that
 // --glyphs names, or a class in the groups.
 claim before output.save(_, _, _, _) {
   any cli.read<Options>(_, _, _, _, _) returned options {
-    any plists.Plists.read(_, kerning_name) returned :ok(kerning) {
+    any plists.Plists.read(_, kerning_name) returned :ok((kerning, _)) {
       kerning_name == options.kerning
-        and any plists.Plists.read(_, glyphs_name) returned :ok(glyphs) {
+        and any plists.Plists.read(_, glyphs_name) returned :ok((glyphs, _)) {
           glyphs_name == options.glyphs and any input.group_list(groups) returned _ {
             ufo.has_every_name(glyphs, groups, kerning)
           }
@@ -61,7 +75,7 @@ claim before output.save(_, _, _, _) {
 // Nor unless every glyph that a group lists is in that file too.
 claim before output.save(_, _, _, _) {
   any cli.read<Options>(_, _, _, _, _) returned options {
-    any plists.Plists.read(_, name) returned :ok(glyphs) {
+    any plists.Plists.read(_, name) returned :ok((glyphs, _)) {
       name == options.glyphs
         and any input.group_list(groups) returned _ { ufo.has_every_member(glyphs, groups) }
     }
@@ -71,7 +85,7 @@ claim before output.save(_, _, _, _) {
 // The table that's saved spaces every pair as the groups and the file that --kerning names do.
 claim before output.save(_, _, condensed, _) {
   any cli.read<Options>(_, _, _, _, _) returned options {
-    any plists.Plists.read(_, name) returned :ok(kerning) {
+    any plists.Plists.read(_, name) returned :ok((kerning, _)) {
       name == options.kerning
         and ufo.is_kerning(kerning)
         and any input.group_list(groups) returned _ {
@@ -128,6 +142,7 @@ claim before output.save(_, _, _, _, if_taken) {
 // Nothing is written in any other way.
 claim never uses files except [
   plists.Plists.read,
+  plists.Plists.version,
   grants.Readable.exists,
   subfolder.own_groups,
   earlier.is_in_the_way,
@@ -180,8 +195,16 @@ fn faults_in(file: Str, problems: [Text]) -> Failure {
   Failure { trouble: :faulty_input, messages: problems.map(problem => "{file}: {problem}") }
 }
 
-fn read_plist(sandbox: grants.Readable, name: Str) -> plists.Value {
-  plists.read(sandbox, name) catch e { fail failure(:cannot_start, "{name}: {e.message}") }
+fn unreadable(error: plists.FileError) -> Failure {
+  failure(:cannot_start, "{error.name}: {error.message}")
+}
+
+fn read_plist(sandbox: grants.Readable, name: Str) -> (plists.Value, plists.Version) {
+  plists.read_with_version(sandbox, name) catch e { fail unreadable(e) }
+}
+
+fn confirm_version(sandbox: grants.Readable, name: Str, version: plists.Version) {
+  plists.confirm_version(sandbox, name, version) catch e { fail unreadable(e) }
 }
 
 fn confirm_choice_of_groups(options: Options) {
@@ -198,11 +221,14 @@ fn confirm_choice_of_groups(options: Options) {
 }
 
 // A font needn't have a groups.plist, but a file that --groups names has to be there.
-fn read_groups(sandbox: grants.Readable, options: Options) -> plists.Value {
+fn read_groups(sandbox: grants.Readable, options: Options) -> (plists.Value, plists.Version?) {
   name = options.groups_name()
   is_expected = options.groups is not none
     or (sandbox.exists(name) catch e { fail failure(:cannot_start, "{e}") })
-  if is_expected { read_plist(sandbox, name) } else { :dict([]) }
+  if not is_expected { return (:dict([]), none) }
+
+  (groups, version) = read_plist(sandbox, name)
+  (groups, version)
 }
 
 data Font {
@@ -213,10 +239,10 @@ data Font {
 }
 
 fn read_font(sandbox: grants.Readable, options: Options) -> Font {
-  glyph_list = read_plist(sandbox, options.glyphs)
+  (glyph_list, _) = read_plist(sandbox, options.glyphs)
   glyphs = input.glyph_list(glyph_list) catch e { fail faults_in(options.glyphs, e.problems) }
 
-  group_list = read_groups(sandbox, options)
+  (group_list, groups_version) = read_groups(sandbox, options)
   groups_name = options.groups_name()
   groups = input.group_list(group_list) catch e { fail faults_in(groups_name, e.problems) }
   classes = classes_in(groups) catch e { fail faults_in(groups_name, report.overlap_lines(e)) }
@@ -224,7 +250,14 @@ fn read_font(sandbox: grants.Readable, options: Options) -> Font {
     fail faults_in(groups_name, report.missing_member_lines(missing))
   }
 
-  file = input.kerning_file(read_plist(sandbox, options.kerning)) catch input.Invalid(e) {
+  (kerning_list, kerning_version) = read_plist(sandbox, options.kerning)
+
+  // Another run may have replaced the folder between the two files. Then one of them is gone by
+  // now: the earlier one, or the new one if the replacement was undone.
+  if groups_version is some(version) { confirm_version(sandbox, groups_name, version) }
+  confirm_version(sandbox, options.kerning, kerning_version)
+
+  file = input.kerning_file(kerning_list) catch input.Invalid(e) {
     fail faults_in(options.kerning, e.problems)
   }
 

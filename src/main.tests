@@ -627,6 +627,10 @@ WhileReplaced is Plists {
     with Plists = FakePlists {} { Plists.read(folder, @redirect(name)) }
   }
 
+  fn version(edit self, folder: grants.Readable, name: Str) -> Plists.version {
+    with Plists = FakePlists {} { Plists.version(folder, @redirect(name)) }
+  }
+
   fn to_xml(self, value: Value) -> Plists.to_xml { :ok(encoded(value)) }
 }
 

@@ -100,8 +100,8 @@ fn place<E>(folder: Path, name: Str, draft: Str, if_taken: IfTaken, announce: fn
 fn fill_draft(folder: Path, draft: Str, condensed: ClassTable, old_groups: [Group]) {
   // This is about what plistlib finds in the files, and not about what it was sent.
   claim if succeeds {
-    any Plists.read(_, groups_name) returned :ok(groups) {
-      any Plists.read(_, kerning_name) returned :ok(kerning) {
+    any Plists.read(_, groups_name) returned :ok((groups, _)) {
+      any Plists.read(_, kerning_name) returned :ok((kerning, _)) {
         groups_name == "{draft}/groups.plist"
           and kerning_name == "{draft}/kerning.plist"
           and stands_for(groups, kerning, condensed)

@@ -49,21 +49,22 @@ test "groups that aren't classes are copied unchanged, and old classes aren't" {
   ])
 }
 
+fn read_back_next(value: Value) {
+  Plists.read.answer_next(:ok((value, plists.Version { stamp: "" })))
+}
+
 test "a file that reads back differently is thrown away" {
-  Plists.read.answer_next(:ok(dict([])))
+  read_back_next(dict([]))
   expect save_sample() fails Garbled { .. }
   expect io.list_names("font").is_empty()
 }
 
 test "kerning that reads back with one other number is thrown away" {
-  Plists.read.answer_next(:ok(dict([
-    ("public.kern1.A", names("A Aacute")),
-    ("public.kern2.V", names("V W")),
-  ])))
-  Plists.read.answer_next(:ok(dict([
+  read_back_next(dict([("public.kern1.A", names("A Aacute")), ("public.kern2.V", names("V W"))]))
+  read_back_next(dict([
     ("T", dict([("o", :integer(-60))])),
     ("public.kern1.A", dict([("public.kern2.V", :integer(80))])),
-  ])))
+  ]))
 
   expect save_sample() fails Garbled { name: "kerning.plist" }
   expect io.list_names("font").is_empty()
@@ -87,7 +88,7 @@ test "a folder that has the draft's name isn't used or removed" {
 test "the earlier result stays if a new file reads back differently" {
   save_sample()
   before = result_in("out")
-  Plists.read.answer_next(:ok(names("A")))
+  read_back_next(names("A"))
   expect replace_sample() fails Garbled { .. }
   expect result_in("out") == before and io.list_names("font") == ["out"]
 }

@@ -4,7 +4,7 @@ import plistlib
 from dataclasses import dataclass
 from xml.parsers import expat
 
-from stet import Entry, Value
+from stet import Entry, Value, Version
 
 
 class Entries(dict):
@@ -21,11 +21,21 @@ class Entries(dict):
 def read(folder, name):
     with open(os.path.join(folder, name), "rb") as file:
         contents = file.read()
+        found = to_version(os.fstat(file.fileno()))
 
     root = plistlib.loads(contents, dict_type=Entries)
     if not contents.startswith(b"bplist00"):
         check_xml(contents)
-    return to_value(root, levels=2)
+    return to_value(root, levels=2), found
+
+
+def version(folder, name):
+    return to_version(os.stat(os.path.join(folder, name)))
+
+
+def to_version(stat):
+    """The time is needed too, since a new file may get the inode of one that was removed."""
+    return Version(f"{stat.st_dev} {stat.st_ino} {stat.st_size} {stat.st_mtime_ns}")
 
 
 TEXT_TAGS = {"key", "string", "integer", "real", "date", "data"}

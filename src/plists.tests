@@ -18,6 +18,18 @@ test "what's written reads back the same" {
   expect read_sample("written.plist") == value
 }
 
+test "a file keeps the version that was read, which no other has" {
+  folder = grants.readable("testdata/plists")
+  (_, version) = read_with_version(folder, "written.plist")
+  confirm_version(folder, "./written.plist", version)
+  expect confirm_version(folder, "odd.plist", version) fails FileError {
+    name: "odd.plist",
+    message: changed,
+  }
+
+  expect confirm_version(folder, "absent.plist", version) fails FileError { .. }
+}
+
 test "a value that kerning has no use for is described" {
   expect read_sample("odd.plist") == :array([
     :other("a Boolean"),

@@ -4,9 +4,10 @@ import os
 import plistlib
 import shutil
 import subprocess
+from concurrent.futures import ThreadPoolExecutor
 from pathlib import Path
 
-from checks import make_font, run, save
+from checks import flatten, load, make_font, run, save
 
 glyphs, pairs = make_font()
 mended = {**pairs, ("Aacute", "V"): -80, ("V", "V"): 5, ("W", "V"): 5}
@@ -107,6 +108,34 @@ def test_runs_at_once():
     assert sorted(verbs) == ["Replaced"] * 5 + ["Wrote"]
     assert [each.returncode for each in runs] == [0] * 6
     assert sorted(os.listdir("busy")) == ["classes", "glyphs.plist", "kerning.plist"]
+
+
+def test_reading_during_replacements():
+    usual = {(left, right): -80 for left in ("A", "Aacute", "Agrave") for right in "VW"}
+    looser = {**usual, ("Agrave", "V"): -40, ("Agrave", "W"): -40}
+    for folder, kerning in ("racing", usual), ("racing/looser", looser):
+        save(folder, ["A", "Aacute", "Agrave", "V", "W"], kerning)
+    run("racing")
+
+    def keep_replacing():
+        for kerning in ["looser/kerning.plist", "kerning.plist"] * 20:
+            run("racing", "--replace", "--kerning", kerning)
+
+    def keep_reading(out):
+        options = "--kerning", "classes/kerning.plist", "--groups", "classes/groups.plist", "--out", out
+        for _ in range(40):
+            done = subprocess.run(command("racing", *options), capture_output=True, text=True)
+            if done.returncode != 0:
+                assert done.returncode == 2 and "classes/" in done.stderr and not os.path.exists(f"racing/{out}"), done
+                continue
+            rows = load("racing", f"{out}/kerning.plist")
+            entries = {(left, right): units for left, row in rows.items() for right, units in row.items()}
+            assert flatten(load("racing", f"{out}/groups.plist"), entries) in (usual, looser)
+            shutil.rmtree(f"racing/{out}")
+
+    with ThreadPoolExecutor() as pool:
+        for job in [pool.submit(keep_replacing), pool.submit(keep_reading, "a"), pool.submit(keep_reading, "b")]:
+            job.result()
 
 
 for name, test in list(globals().items()):
