@@ -7,7 +7,7 @@ import subprocess
 from concurrent.futures import ThreadPoolExecutor
 from pathlib import Path
 
-from checks import flatten, load, make_font, run, save
+from checks import LEFT, RIGHT, flatten, load, make_font, run, save, save_classes
 
 glyphs, pairs = make_font()
 mended = {**pairs, ("Aacute", "V"): -80, ("V", "V"): 5, ("W", "V"): 5}
@@ -99,6 +99,39 @@ def test_lost_report():
         done = subprocess.run(command("lost"), stdout=stdout, stderr=subprocess.PIPE, text=True)
         assert done.returncode == 3 and "the report is incomplete" in done.stderr, done
         assert snapshot("lost") == before
+
+
+def first_run_with_long_report(folder):
+    """The report doesn't fit in a pipe, so a run has to wait for its reader."""
+    numbers = range(130)
+    groups = {f"{prefix}c{i}": [f"g{3 * i + k}" for k in range(3)] for prefix in (LEFT, RIGHT) for i in numbers}
+    entries = {(f"{LEFT}c{i}", f"{RIGHT}c{j}"): -50 for i in numbers for j in numbers}
+    entries |= {(f"g{3 * i}", f"g{3 * j}"): -20 for i in numbers for j in numbers}
+    save_classes(folder, [f"g{i}" for i in range(390)], groups, entries)
+    run(folder)
+
+
+def start_report(folder):
+    process = subprocess.Popen(command(folder), stdout=subprocess.PIPE, stderr=subprocess.PIPE, text=True)
+    assert process.stdout.readline().startswith("Pairs read:")
+    return process
+
+
+def check_survives(folder, name, contents, message):
+    places = [path.parent.name for path in Path(folder).glob(f"*/{name}") if path.read_bytes() == contents]
+    assert any(place == "classes" or place in message for place in places), (places, message)
+
+
+def test_note_saved_before_the_report_is_lost():
+    first_run_with_long_report("noted")
+    before = snapshot("noted/classes")
+    with start_report("noted") as process:
+        Path("noted/classes/notes.txt").write_bytes(b"mine")
+        process.stdout.close()
+        message = process.stderr.read()
+    assert process.returncode == 3 and "the report is incomplete" in message
+    assert snapshot("noted/classes") == before
+    check_survives("noted", "notes.txt", b"mine", message)
 
 
 def test_runs_at_once():
