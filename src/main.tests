@@ -1,4 +1,5 @@
 // These tests run main on a simulated machine, with a fake in place of Python.
+import sim
 import server/scenarios { CommandResult, check_all_or_nothing, check_concurrent, run_command }
 import ./fake_plists { FakePlists, decoded, encoded }
 import ./helpers { dict, groups_value, kerning_value, names }
@@ -640,13 +641,16 @@ fn main_while_replaced() -> u8 {
 }
 
 // Agrave is -40 in mended.plist, and -80 in kerning.plist. Their results differ in both files.
-fn with_two_kernings(scene: fn()) {
+fn write_two_kernings() {
   lines: List<Str> = ["A Aacute Agrave / V W / -80"]
+  scenarios.write_file("font/glyphs.plist", encoded(names("A Aacute Agrave V W")))
+  scenarios.write_file("font/kerning.plist", encoded(kerning_value(lines)))
+  scenarios.write_file("font/mended.plist", encoded(kerning_value(lines + ["Agrave / V W / -40"])))
+}
+
+fn with_two_kernings(scene: fn()) {
   scenarios.run(main_while_replaced, autostart: false, () => {
-    scenarios.write_file("font/glyphs.plist", encoded(names("A Aacute Agrave V W")))
-    scenarios.write_file("font/kerning.plist", encoded(kerning_value(lines)))
-    mended = kerning_value(lines + ["Agrave / V W / -40"])
-    scenarios.write_file("font/mended.plist", encoded(mended))
+    write_two_kernings()
     scene()
   })
 }
@@ -701,5 +705,77 @@ test "nor does one that's replaced or put back at any moments" with scenarios {
     }
 
     check_reading(timeline)
+  })
+}
+
+data ClosedPipe {}
+
+ClosedPipe is Stdout {
+  fn write(self, _data: [u8]) {}
+  fn flush(self) -> Stdout.flush { :failed(:closed) }
+
+  fn write_unbuffered(self, _data: [u8], _more_ms: Int) -> Stdout.write_unbuffered {
+    :failed(:closed)
+  }
+}
+
+fn main_with_pager() -> u8 {
+  if not (io.exists("font/pager_has_quit") catch _ { false }) { return main_without_python() }
+  with Stdout = ClosedPipe {} { main_without_python() }
+}
+
+// A shell that's inside the earlier result goes wherever that's moved, and has nowhere to save once
+// it's removed.
+fn folder_of_shell(earlier_files: [List<u8>?]) -> Text? {
+  if result_in("classes") == earlier_files { return "font/classes" }
+  folders = scenarios.main_host().edit_disk(disk => disk.folders.keys())
+  folders.first_where(folder => folder.starts_with("font/.draft-"))
+}
+
+// This is more than a run makes, as the test checks.
+const many_operations = 160
+
+test "whatever I save in --out, at any moment, is there or in a place that's named" with scenarios {
+  set_time_limit(120s)
+  (is_first, is_report_lost, is_from_shell) = each(
+    (true, false, false),
+    (true, true, false),
+    (false, false, false),
+    (false, true, false),
+    (false, false, true),
+  )
+
+  name = each("notes.txt", "groups.plist", "kerning.plist")
+  operation = each(1..=many_operations)
+  scenarios.run(main_with_pager, autostart: false, () => {
+    write_two_kernings()
+    if not is_first { write_result("classes", "kerning.plist") }
+    if is_report_lost { scenarios.write_file("font/pager_has_quit", "") }
+    earlier_files = result_in("classes")
+    (done, was_saved) = sim.pause_at_file_operation(
+      operation,
+      1m,
+      () => run_command(mend),
+      _ => {
+        folder = if is_from_shell {
+          folder_of_shell(earlier_files) else return false
+        } else {
+          "font/classes"
+        }
+
+        scenarios.write_file("{folder}/{name}", "mine")
+        true
+      },
+    )
+
+    if operation == many_operations {
+      expect was_saved is none and (done.exit_code == 0) != is_report_lost
+    }
+
+    if was_saved != true { return }
+    expect all_files().any((path, contents) => {
+      place = path.cut_last('/').0
+      contents == "mine".bytes and (place == "font/classes" or done.stderr.contains(place))
+    })
   })
 }
