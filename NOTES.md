@@ -17,6 +17,7 @@
 8. I never find one file from the earlier result beside one from the new result. Nor does a run that
    reads a result while it's replaced ever use one of each.
 9. If the new result can't be written, I still have the earlier one.
+10. Whatever I save in `--out` during a run survives, there or in a place that the message names.
 
 ## Other rules
 - A table's length is its number of entries. A class shortens it if breaking up that class alone
@@ -63,7 +64,7 @@
   half of the class as written, newcomers included, is kerned there. It replaces any for that
   glyph's pairs on that side. These come first, left before right, sorted by glyph.
 - A folder whose two files come from different results isn't an earlier result. Nor is one with a
-  file that can't be read, or with a `.DS_Store` that's a folder or a link.
+  file that can't be read or is open for writing, or with a `.DS_Store` that's a folder or a link.
 - `--replace` is only suggested where `--out` holds an earlier result that the run doesn't read. A
   dry run doesn't look at `--out`.
 - `--replace` exits with 2 on a disk that can't swap two folders in one step, such as NFS, or if an
@@ -73,4 +74,5 @@
 - If a disk fails so that the earlier result can't be put back, or can't be removed at the very end,
   the run exits with 3 and says where it is.
 - A run that's killed, or stopped by Ctrl-C, can leave a hidden `.draft-…` folder, which is safe to
-  delete. `--out` then has all of the earlier result or all of the new one.
+  delete unless I saved in `--out` during that run. `--out` then has all of the earlier result or
+  all of the new one.

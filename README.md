@@ -46,6 +46,12 @@ It knows a result by a mark: each file ends with an XML comment that holds check
 limits. A result from before there were marks can still be read, but isn't replaced. And an exact
 copy of a result passes for one.
 
+What you save in `--out` during a run isn't lost. Before the swap, it stops the replacement. Later,
+it may be in the folder that has to go: the new result if the run fails, or else the earlier one.
+That folder is then kept as `kept-…` beside `--out`, and the run names it and exits with 3. A file
+that a program still has open for writing counts too, but that can only be seen on Linux, on a local
+disk.
+
 A run that reads a result just as it's replaced gets both earlier files or both new ones, or else
 exits with 2 and tells you to run it again.
 

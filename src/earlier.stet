@@ -3,6 +3,7 @@ must only panic explicitly
 
 import file_details
 import io
+import system { unquoted_line }
 import unix { FileInfo }
 import ./mark
 
@@ -17,13 +18,15 @@ pub type Refusal =
   | lacks(name: Text)
   | changed(name: Text)
   | unreadable(name: Text)
+  | being_written(name: Text)
   | mismatched
   | holds_input(name: Text)
   | cannot_follow(name: Text)
   | cannot_swap
 
-// The disk failed while the draft's name may have held the earlier result, or part of it.
+// A folder is left beside the result. It may hold the earlier one, or what the designer has saved.
 pub type Leftover =
+  | kept(place: Text)
   | not_put_back(draft: Text, cause: io.Error)
   | not_removed(draft: Text, cause: io.Error)
 
@@ -52,12 +55,15 @@ fn confirm_untouched(path: Path) {
 
   names = io.list_names(path)
   for name in names {
-    is_expected = file_names.has(name) or (name == finder_file and is_plain_file(path, name))
+    is_expected =
+      file_names.has(name) or (name == finder_file and is_plain_file(inside(path, name)))
     if not is_expected { fail Refusal.holds_other(name) }
   }
 
   // A file that's in the way is named before one that's missing.
-  ids = Set.of(names.filter(name => file_names.has(name)).map(name => result_id_of(path, name)))
+  ids = Set.of(
+    names.filter(name => file_names.has(name)).map(name => result_id_of(inside(path, name), name))
+  )
   for name in file_names {
     if not names.has(name) { fail Refusal.lacks(name) }
   }
@@ -65,18 +71,23 @@ fn confirm_untouched(path: Path) {
   if ids.size > 1 { fail Refusal.mismatched }
 }
 
-fn result_id_of(folder: Path, name: Str) -> Text {
-  if not is_plain_file(folder, name) { fail Refusal.lacks(name) }
-  contents = io.read(inside(folder, name)) catch io.Error { reason: :denied, .. } {
-    fail Refusal.unreadable(name)
+// Fails unless the file is still what a run wrote under that name.
+fn result_id_of(file: Path, name: Str) -> Text {
+  claim if succeeds {
+    any io.read(path, _) returned contents {
+      path == file and mark.id_if_unchanged(name, contents) is not none
+    }
   }
 
+  if not is_plain_file(file) { fail Refusal.lacks(name) }
+
+  // This comes before the read, or a writer could finish in between.
+  if io.is_open_for_writing(file) == true { fail Refusal.being_written(name) }
+  contents = io.read(file) catch io.Error { reason: :denied, .. } { fail Refusal.unreadable(name) }
   mark.id_if_unchanged(name, contents) else fail Refusal.changed(name)
 }
 
-fn is_plain_file(folder: Path, name: Str) -> Bool {
-  io.stat_no_follow(inside(folder, name))?.kind == :file
-}
+fn is_plain_file(path: Path) -> Bool { io.stat_no_follow(path)?.kind == :file }
 
 // Python can follow a link that leaves the folder and comes back, but Stet can't.
 fn locate(folder: Path, input: Str) -> Path {
@@ -93,26 +104,41 @@ pub fn is_in_the_way(folder: Path, name: Str, inputs: [Text]) -> Bool {
   true
 }
 
-// Puts the folder `draft` in place of the earlier result `name`, and removes that once `announce`
-// has succeeded. After any failure but a Leftover, both are as they were.
+// Puts the folder `draft` in place of the earlier result `name`, and discards that once `announce`
+// has succeeded. After any failure but a Leftover, it's the new result that's discarded.
 pub fn replace<E>(folder: Path, name: Str, draft: Str, inputs: [Text], announce: fn() fails E) {
   // The folder `name` only ever changes as a whole, and only if it was found to be an earlier
   // result.
-  claim never uses files except [files.read, io.lock, io.swap, remove_result]
+  claim never uses files except [files.read, io.lock, io.swap, discard]
   claim before io.swap(from, to, _) {
     from == inside(folder, draft)
       and to == inside(folder, name)
       and confirm(folder, name, inputs) returned _
   }
 
-  // The earlier result is only removed once the new one is in place for good, and then it always
+  // The earlier result is only discarded once the new one is in place for good, and then it always
   // is.
-  claim before remove_result(path) {
-    path == inside(folder, draft) and io.swap returned true and put_back never called
+  claim before discard(parent, discarded) {
+    (parent == folder and discarded == draft)
+      and (io.swap never called
+        or put_back returned _
+        or (io.swap returned true and put_back never called))
   }
 
-  claim if succeeds { remove_result returned _ }
+  claim if succeeds {
+    io.swap returned true and put_back never called and discard returned none
+  }
 
+  swap_in(folder, name, draft, inputs, announce) catch failure {
+    if failure is not Leftover(_) { discard_new_result(folder, name, draft) }
+    fail failure
+  }
+
+  kept = discard(folder, draft) catch e { fail Leftover.not_removed(draft, e) }
+  if kept is some(place) { fail Leftover.kept(place) }
+}
+
+fn swap_in<E>(folder: Path, name: Str, draft: Str, inputs: [Text], announce: fn() fails E) {
   // Otherwise putting the earlier result back could undo another run's work.
   _lock = io.lock("{folder}/")
   confirm(folder, name, inputs)
@@ -126,13 +152,14 @@ pub fn replace<E>(folder: Path, name: Str, draft: Str, inputs: [Text], announce:
 
   {
     if not io.swap(draft_path, target) { fail Refusal.cannot_swap }
+
+    // The designer may have saved something since the first look.
+    confirm_untouched(draft_path)
     announce()
   } catch failure {
     put_back(before, draft_path, target) catch e { fail Leftover.not_put_back(draft, e) }
     fail failure
   }
-
-  remove_result(draft_path) catch e { fail Leftover.not_removed(draft, e) }
 }
 
 fn stat(path: Path) -> io.Stat { io.stat_no_follow(path) else fail io.error(path, :missing) }
@@ -143,9 +170,60 @@ fn put_back(before: io.Stat, draft: Path, target: Path) {
   if not io.swap(draft, target) { fail io.error(target, :unsupported) }
 }
 
-// This goes by name, so as not to take a file that was put in the folder after it was confirmed.
-fn remove_result(path: Path) {
-  for name in file_names { io.remove(inside(path, name)) }
-  io.remove(inside(path, finder_file))
-  io.remove(path)
+// The run is already failing for another reason, so this only logs what it leaves.
+fn discard_new_result(folder: Path, name: Str, draft: Str) {
+  saved = "what you saved in {inside(folder, name).display()} during this run"
+  message = {
+    place = discard(folder, draft) else return
+    "{saved} is in {place}"
+  } catch e {
+    "couldn't remove {inside(folder, draft).display()}, which may hold {saved}: {e}"
+  }
+
+  Log.line("kernclass: {unquoted_line(message)}")
+}
+
+// Removes the result that has the draft's name. If the designer has saved anything in it, it gets a
+// name that isn't hidden instead, and this returns its path.
+fn discard(folder: Path, draft: Str) -> Text? {
+  // Apart from the Finder's, no file is lost unless its mark shows that it's as a run wrote it.
+  claim never uses files except [files.read, io.rename_new, io.remove, io.remove_folder_if_empty]
+  claim before io.remove(removed, _) {
+    removed == inside(inside(folder, draft), finder_file) or result_id_of(file: removed) returned _
+  }
+
+  path = inside(folder, draft)
+  if remove_if_untouched(path) { return none }
+
+  kept = inside(folder, "kept{draft.trim_prefix(".draft")}")
+
+  // If a sync failed, there'd be no telling which name to report.
+  io.rename_new(path, kept, durable: false)
+  kept.display()
+}
+
+fn remove_if_untouched(path: Path) -> Bool {
+  {
+    confirm_untouched(path)
+    for name in file_names { remove_unchanged(path, name) }
+  } catch Refusal(_) {
+    return false
+  }
+
+  io.remove(inside(path, finder_file), durable: false)
+  io.remove_folder_if_empty(path)
+}
+
+// A program that's working inside the folder can still save over the file. So it's moved aside
+// before the last look, and then what's removed is what was looked at.
+fn remove_unchanged(folder: Path, name: Str) {
+  file = inside(folder, name)
+  aside = inside(folder, "previous-{name}")
+  io.rename_new(file, aside, durable: false)
+  _ = result_id_of(aside, name) catch failure {
+    io.rename_new(aside, file, durable: false)
+    fail failure
+  }
+
+  io.remove(aside, durable: false)
 }

@@ -78,17 +78,28 @@ test "a file that the run reads is mine, however it's named" {
   expect confirm("font", "out", ["glyphs.plist", input]) fails Refusal.holds_input(input)
 }
 
-test "a file that arrives during the replacement isn't removed" {
+test "an earlier result that I save in during the replacement is kept whole" {
   write_result("font/out", "earlier")
-  write_result("font/draft", "new")
+  write_result("font/.draft-7", "new")
+  name = each("notes.txt", "groups.plist", "kerning.plist")
   expect replace(
     "font",
     "out",
-    "draft",
+    ".draft-7",
     [],
-    () => io.save("font/draft/notes.txt", "mine"),
-  ) fails Leftover.not_removed(_, _)
-  expect io.read_text("font/draft/notes.txt") == "mine"
+    () => io.save("font/.draft-7/{name}", "mine"),
+  ) fails Leftover.kept("font/kept-7")
+  expect io.read_text("font/kept-7/{name}") == "mine"
+  expect file_names.all(file => Fs.files.has("font/kept-7/{file}"))
+}
+
+test "a file that's open for writing isn't replaced or removed" {
+  write_result("font/.draft-7", "earlier")
+  file = io.open_to_write("font/.draft-7/kerning.plist")
+  expect confirm("font", ".draft-7", []) fails Refusal.being_written("kerning.plist")
+  expect discard("font", ".draft-7") == "font/kept-7"
+  file.add("mine")
+  expect io.read("font/kept-7/kerning.plist").ends_with("mine")
 }
 
 test "another run is kept out for as long as the swap may be undone" {

@@ -68,33 +68,36 @@ pub fn save<E>(
       }
   }
 
-  // Once a swap has been tried, the draft is only thrown away if the earlier result is back.
-  claim before io.remove_tree(_, _) { io.swap never called or earlier.put_back returned _ }
+  // A draft that has been swapped may hold the designer's files, so it's never removed unseen.
+  claim before io.remove_tree(_, _) { io.swap never called }
 
   draft = ".draft-{Random.below(1 << 62).hex(16)}"
   draft_path = inside(folder, draft)
   file_details.make_folder(draft_path, mode: 0o777)
 
-  {
+  is_placed = {
     fill_draft(folder, draft, condensed, old_groups)
-    place(folder, name, draft, if_taken, announce)
+    place(folder, name, draft, if_taken)
   } catch failure {
-    if failure is not earlier.Leftover(_) {
-      io.remove_tree(draft_path) catch e { Log.line("a draft was left behind: {e}") }
-    }
-
+    io.remove_tree(draft_path) catch e { Log.line("a draft was left behind: {e}") }
     fail failure
+  }
+
+  if not is_placed and if_taken is :replace(inputs) {
+    earlier.replace(folder, name, draft, inputs, () => announce(:replaced))
+  } else {
+    announce(:created)
   }
 }
 
-fn place<E>(folder: Path, name: Str, draft: Str, if_taken: IfTaken, announce: fn(Outcome) fails E) {
+// Returns false if the name is taken, and what has it is to be replaced.
+fn place(folder: Path, name: Str, draft: Str, if_taken: IfTaken) -> Bool {
   io.rename_new(inside(folder, draft), inside(folder, name)) catch e {
-    (:exists, :replace(inputs)) = (e.reason, if_taken) else fail e
-    earlier.replace(folder, name, draft, inputs, () => announce(:replaced))
-    return
+    if e.reason is :exists and if_taken is :replace(_) { return false }
+    fail e
   }
 
-  announce(:created)
+  true
 }
 
 fn fill_draft(folder: Path, draft: Str, condensed: ClassTable, old_groups: [Group]) {

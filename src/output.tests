@@ -135,7 +135,7 @@ fn check_replacing(can_announce: Bool, break_disk: fn()) -> Bool {
 }
 
 // This is more than a replacement makes, as the tests check.
-const many_calls = 150
+const many_calls = 250
 
 test "whichever call fails, I have the earlier result unless the new one is in place" {
   can_announce = each(true, false)

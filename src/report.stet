@@ -97,6 +97,7 @@ pub fn refusal_reason(refusal: Refusal) -> Text {
       "it has no plain file named {name}, and a result has both groups.plist and kerning.plist"
     :changed(name) => "{name} has been changed, or wasn't written by this version of kernclass"
     :unreadable(name) => "{name} can't be read, so it may be yours"
+    :being_written(name) => "another program has {name} open for writing"
     :mismatched => "its groups.plist and kerning.plist come from different results"
     :holds_input(name) => "it holds {name}, which this run reads"
     :cannot_follow(name) => "{name} may be in it, by a link that goes outside the font's folder"
@@ -106,8 +107,10 @@ pub fn refusal_reason(refusal: Refusal) -> Text {
 
 pub fn leftover_line(leftover: Leftover, destination: Str) -> Text {
   match leftover {
-    :not_put_back(draft, cause) =>
-      "couldn't write {destination}, and the earlier result may be in {draft} beside it: {cause}"
+    :kept(place) =>
+      "replaced {destination}, but kept the earlier result in {place}, since you were saving in it"
+    :not_put_back(draft, cause) => "couldn't write {destination}, and the earlier result "
+      + "or what you've just saved may be in {draft} beside it: {cause}"
     :not_removed(draft, cause) =>
       "replaced {destination}, but couldn't remove the earlier result from {draft}: {cause}"
   }

@@ -134,6 +134,27 @@ def test_note_saved_before_the_report_is_lost():
     check_survives("noted", "notes.txt", b"mine", message)
 
 
+def test_edit_that_is_still_being_written():
+    first_run_with_long_report("open")
+    with start_report("open") as process, open("open/classes/kerning.plist", "r+b") as file:
+        process.stdout.close()
+        message = process.stderr.read()
+        file.write(b"mine")
+        file.truncate()
+    assert process.returncode == 3
+    check_survives("open", "kerning.plist", b"mine", message)
+
+
+def test_edit_from_a_shell_inside_the_earlier_result():
+    first_run_with_long_report("shell")
+    shell = subprocess.Popen("read line; printf mine > kerning.plist", shell=True, cwd="shell/classes", stdin=subprocess.PIPE)
+    with start_report("shell") as process:
+        shell.communicate(b"\n")
+        message = process.communicate()[1]
+    assert process.returncode == 3 and "replaced shell/classes, but kept" in message
+    check_survives("shell", "kerning.plist", b"mine", message)
+
+
 def test_runs_at_once():
     save("busy", glyphs, pairs)
     runs = [subprocess.Popen(command("busy"), stdout=subprocess.PIPE, text=True) for _ in range(6)]
