@@ -1,0 +1,35 @@
+#!/usr/bin/env python3
+"""Builds on fonts that have a class of thousands of glyphs, each of which should take seconds."""
+import os
+import subprocess
+
+from checks import LEFT, RIGHT, flatten, load, save_classes
+
+
+def named(letter, count):
+    return [f"{letter}{i}" for i in range(count)]
+
+
+def many_join_with_an_exception_each():
+    groups = {f"{LEFT}a": named("l", 2), f"{RIGHT}b": named("r", 200)}
+    entries = {(left, f"{RIGHT}b"): -50 for left in named("l", 3_000)}
+    entries |= {(f"l{i}", f"r{i % 200}"): -51 - i // 200 for i in range(2, 3_000)}
+    return groups, entries, 2_999
+
+
+def no_entry_names_the_class():
+    return {f"{LEFT}a": named("l", 20_000)}, {(f"l{i}", f"r{i}"): -10 - i % 50 for i in range(10_000)}, 10_000
+
+
+def check(folder, groups, entries, length):
+    pairs = flatten(groups, entries)
+    save_classes(folder, sorted(set().union(*groups.values(), *pairs)), groups, entries)
+    subprocess.run([os.environ["PROGRAM"], "--folder", folder], stdout=subprocess.DEVNULL, check=True, timeout=30)
+
+    written = {(left, right): units for left, row in load(folder, "classes/kerning.plist").items() for right, units in row.items()}
+    assert len(written) == length, (folder, len(written))
+    assert {pair: units for pair, units in flatten(load(folder, "classes/groups.plist"), written).items() if units} == pairs, folder
+
+
+for font in many_join_with_an_exception_each, no_entry_names_the_class:
+    check(font.__name__, *font())
