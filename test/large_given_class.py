@@ -1,5 +1,6 @@
 #!/usr/bin/env python3
 """Builds on fonts that have a class of thousands of glyphs, each of which should take seconds."""
+import itertools
 import os
 import subprocess
 
@@ -21,6 +22,21 @@ def no_entry_names_the_class():
     return {f"{LEFT}a": named("l", 20_000)}, {(f"l{i}", f"r{i}"): -10 - i % 50 for i in range(10_000)}, 10_000
 
 
+def make_font(given, usual, odd, side):
+    """20,000 glyphs have the usual kerning, and all but two have an odd pair. The given class has all, or those two."""
+    own, other = (LEFT, RIGHT) if side == "left" else (RIGHT, LEFT)
+    glyphs = named("l", 20_000)
+    groups = {f"{own}a": glyphs if given == "all" else glyphs[:2], f"{other}b": named("v", 4)}
+    entries = {(glyph, f"{other}b"): -50 for glyph in glyphs if usual == "kerned"}
+    for i, glyph in enumerate(glyphs[2:]):
+        entries[glyph, "v0" if odd == "one_glyph" else f"r{i}"] = -51 - i
+    if odd == "large_class":
+        groups[f"{other}c"] = named("r", len(glyphs))
+    if side == "right":
+        entries = {keys[::-1]: units for keys, units in entries.items()}
+    return groups, entries, len(glyphs) - 2 + (usual == "kerned")
+
+
 def check(folder, groups, entries, length):
     pairs = flatten(groups, entries)
     save_classes(folder, sorted(set().union(*groups.values(), *pairs)), groups, entries)
@@ -33,3 +49,8 @@ def check(folder, groups, entries, length):
 
 for font in many_join_with_an_exception_each, no_entry_names_the_class:
     check(font.__name__, *font())
+
+for (given, usual), odd, side in itertools.product(
+    [("all", "unkerned"), ("all", "kerned"), ("two", "kerned")], ["own_glyph", "one_glyph", "large_class"], ["left", "right"]
+):
+    check(f"{given}-{usual}-{odd}-{side}", *make_font(given, usual, odd, side))
