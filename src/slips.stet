@@ -1,7 +1,7 @@
 // Finds the lone exceptions that look like slips. A pair's neighbors are the pairs that it becomes
 // when one of its glyphs is swapped for another of the same class. It also finds the glyphs that
 // the designer put in a class, and seems to have forgotten to kern.
-import ./class_table { ClassTable, Term }
+import ./class_table { ClassTable, Term, class_or_glyph }
 import ./classes { ClassName, Classes, GivenClasses }
 import ./kerning { Glyph, Kerning, Pair, Spacing, unkerned }
 import ./tally { Tally }
@@ -69,23 +69,16 @@ fn unkerned_glyphs(
 }
 
 fn odd_pairs(kerning: Kerning, condensed: ClassTable) -> List<Slip> {
-  // Exceptions in the same row or column of a block share its tally.
-  var rows = Map<(Glyph, ClassName), Tally>(), columns = Map<(Glyph, ClassName), Tally>()
-  var slips = List<Slip>()
-  for rule, spacing in condensed.entries {
-    left = only_glyph(rule.left, condensed.left) else continue
-    right = only_glyph(rule.right, condensed.right) else continue
-    row = line_through(edit rows, left, right, condensed.right, other => {
-      kerning.spacing(Pair { left, right: other })
-    })
+  exceptions = condensed.entries.filter_map((rule, _) => Pair {
+    left: try only_glyph(rule.left, condensed.left),
+    right: try only_glyph(rule.right, condensed.right),
+  })
 
-    column = line_through(edit columns, right, left, condensed.left, other => {
-      kerning.spacing(Pair { left: other, right })
-    })
-
-    pair = Pair { left, right }
-    if judge(pair, spacing, kerning.pairs.has(pair), row, column) is some(slip) { slips.push(slip) }
-  }
+  rows = lines_through(exceptions, kerning, condensed.right, pair => row_of(pair, condensed))
+  columns = lines_through(exceptions, kerning, condensed.left, pair => column_of(pair, condensed))
+  var slips = exceptions.filter_map(pair => {
+    judge(pair, kerning, rows[row_of(pair, condensed)], columns[column_of(pair, condensed)])
+  })
 
   slips.sort_by(slip => (Int(slip.cause), slip.pair.left[..], slip.pair.right[..]))
   slips
@@ -99,34 +92,57 @@ fn only_glyph(term: Term, classes: Classes) -> Glyph? {
   }
 }
 
-// Tallies the pairs of `fixed` with each glyph in the class of `varied`, or with just that glyph.
-fn line_through(
-  edit known: Map<(Glyph, ClassName), Tally>,
-  fixed: Glyph,
-  varied: Glyph,
-  classes: Classes,
-  spacing_with: fn(Glyph) -> Spacing,
-) -> Tally {
-  class = classes.class_of.get(varied) else return tally_of([varied], spacing_with)
-  known.get_or_insert_by((fixed, class), () => tally_of(classes.members[class], spacing_with))
+// The pairs of one glyph with each glyph of a class on the other side, or with one that has no
+// class.
+data Line { fixed: Glyph, varied: Term }
+
+fn row_of(pair: Pair, condensed: ClassTable) -> Line {
+  Line { fixed: pair.left, varied: class_or_glyph(condensed.right, pair.right) }
 }
 
-fn tally_of(glyphs: [Glyph], spacing_with: fn(Glyph) -> Spacing) -> Tally {
-  var tally = Tally.new(glyphs.size)
-  for glyph in glyphs { tally.add(spacing_with(glyph)) }
-  tally
+fn column_of(pair: Pair, condensed: ClassTable) -> Line {
+  Line { fixed: pair.right, varied: class_or_glyph(condensed.left, pair.left) }
+}
+
+// `frequent` has the spacings of at least half of a line's pairs.
+data Survey { tally: Tally, frequent: List<Spacing> = [] }
+
+// This goes through the kerning and not along each line, since a large class is mostly unkerned.
+fn lines_through(
+  pairs: [Pair],
+  kerning: Kerning,
+  classes: Classes,
+  line_of: fn(Pair) -> Line,
+) -> Map<Line, Survey> {
+  var surveys = Map<Line, Survey>.of(pairs, pair => {
+    line = line_of(pair)
+    size = if line.varied is :class(class) { classes.members[class].size } else { 1 }
+    (line, Survey { tally: Tally.new(size) })
+  })
+
+  for pair, spacing in kerning.pairs {
+    if edit surveys.get(line_of(pair)) is some(survey) { survey.tally.add(spacing) }
+  }
+
+  for _, edit survey in surveys {
+    survey.frequent =
+      survey.tally.counts.filter((_, count) => count * 2 >= survey.tally.size).keys()
+  }
+
+  surveys
 }
 
 // A slip shares its spacing with no neighbor, while most of them, and at least two, agree on
 // another. The row and the column each count the pair itself once.
-fn judge(pair: Pair, spacing: Spacing, is_listed: Bool, row: Tally, column: Tally) -> Slip? {
-  if row.count(spacing) > 1 or column.count(spacing) > 1 { return none }
+fn judge(pair: Pair, kerning: Kerning, row: Survey, column: Survey) -> Slip? {
+  spacing = kerning.spacing(pair)
+  if row.tally.count(spacing) > 1 or column.tally.count(spacing) > 1 { return none }
 
-  neighbors = row.size + column.size - 2
-  for usual in row.counts.keys() + column.counts.keys() {
-    agreeing = row.count(usual) + column.count(usual)
+  neighbors = row.tally.size + column.tally.size - 2
+  for usual in row.frequent + column.frequent {
+    agreeing = row.tally.count(usual) + column.tally.count(usual)
     if usual != spacing and agreeing >= 2 and agreeing * 2 > neighbors {
-      cause = if is_listed {
+      cause = if kerning.pairs.has(pair) {
         cause_of(spacing.to_float(), usual.to_float())
       } else {
         Cause.forgotten
