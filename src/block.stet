@@ -56,46 +56,66 @@ pub fn spacings(cells: [Cell]) -> List<(Size, Spacing)> {
 }
 
 fn Block.plan_along(self, direction: Direction) -> Plan {
-  tallies = @tallies(direction)
-  base = best_base(tallies)
-  var lines = List<(Size, Spacing)>(), length = if base == unkerned { 0 } else { 1 }
-  for glyph, tally in tallies {
-    commonest = tally.commonest()
-    with_base = tally.size - tally.count(base)
-    with_own = 1 + tally.size - tally.count(commonest)
-    is_odd_pair = tally.size == 1 and commonest != base
-    if with_own < with_base or is_odd_pair { lines.push((glyph, commonest)) }
-    length += min(with_own, with_base)
-  }
+  lines = @lines(direction)
+  cost = lines.cost()
+  base = most_voted(cost.votes)
 
-  Plan { base, direction, lines, length }
+  // Blank lines only matter if they've been outvoted, and then there are few of them.
+  glyphs: List<Size> = if base == unkerned { lines.kerned.keys() } else { copy lines.glyphs }
+  exceptions = glyphs.filter_map(glyph => (glyph, try exception_for(lines.tally(glyph), base)))
+  Plan { base, direction, lines: exceptions, length: cost.entries - cost.votes[base] }
 }
 
-fn Block.tallies(self, direction: Direction) -> Map<Size, Tally> {
-  (lines, line_size) = match direction {
+fn exception_for(line: Tally, base: Spacing) -> Spacing? {
+  commonest = line.commonest()
+  is_odd_pair = line.size == 1 and commonest != base
+  if line.count(commonest) > 1 + line.count(base) or is_odd_pair { commonest } else { none }
+}
+
+// A block's rows, or its columns. Most of a large class's may be blank, with no kerned pair. Those
+// share a tally, so that the work goes by the cells and not by the size of the class.
+data Lines { glyphs: [Size], kerned: Map<Size, Tally>, blank: Tally }
+
+fn Block.lines(self, direction: Direction) -> Lines {
+  (glyphs, size) = match direction {
     :rows => (@rows, @columns.size)
     :columns => (@columns, @rows.size)
   }
 
-  var tallies = Map.of(lines, glyph => (glyph, Tally.new(line_size)))
+  var tallies = Map<Size, Tally>()
   for cell in @cells {
     glyph = if direction == :rows { cell.row } else { cell.column }
-    tallies[glyph].add(cell.spacing)
+    tallies.get_or_insert_by(glyph, () => Tally.new(size)).add(cell.spacing)
   }
 
-  tallies
+  // The order settles a tied vote.
+  var kerned = tallies.into_list()
+  kerned.sort_by_int(((glyph, _)) => glyph)
+  Lines { glyphs, kerned: Map.of_pairs(kerned), blank: Tally.new(size) }
 }
 
-// A line takes one entry fewer if the base is among its commonest spacings, and otherwise the base
-// makes no difference to it. So each line votes for those. An unkerned base saves its own entry.
-fn best_base(tallies: Map<Size, Tally>) -> Spacing {
-  var votes = Map<Spacing, Int>.of_pairs([(unkerned, 1)])
-  for _, tally in tallies {
-    most = tally.count(tally.commonest())
-    for spacing, count in tally.counts {
-      if count == most { votes.increment(spacing) }
-    }
+fn Lines.tally(self, glyph: Size) -> read Tally { @kerned.get(glyph) else @blank }
+
+// A line takes an entry for its commonest spacing, and one for each pair that differs. It takes one
+// fewer if the base is among its commonest spacings, so it votes for those. A block's length is its
+// `entries` less the base's votes.
+data Cost { entries: Int = 0, votes: Map<Spacing, Int> = Map() }
+
+fn Lines.cost(self) -> Cost {
+  // The base counts as one more blank line, since it takes an entry unless it's unkerned.
+  blank_count = @glyphs.size - @kerned.size + 1
+  var cost = Cost { entries: blank_count }
+  cost.vote(unkerned, blank_count)
+  for _, line in @kerned { cost.add_line(line, times: 1) }
+  cost
+}
+
+fn Cost.add_line(edit self, line: Tally, times: Int) {
+  most = line.count(line.commonest())
+  @entries += times * (1 + line.size - most)
+  for spacing, count in line.counts {
+    if count == most { @vote(spacing, times) }
   }
-
-  most_voted(votes)
 }
+
+fn Cost.vote(edit self, spacing: Spacing, times: Int) { @votes.get_or_insert(spacing, 0) += times }
