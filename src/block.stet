@@ -28,26 +28,42 @@ pub fn Block.plan(self) -> Plan {
   if by_columns.length < by_rows.length or @rows.size == 1 { by_columns } else { by_rows }
 }
 
-// For each of these rows, returns how many more entries there'd be if it were written by itself.
-pub fn Block.savings(self, rows: [Size]) -> List<Int> {
-  length = @plan().length
-  by_row = @cells.group_by(cell => cell.row)
+// How many more entries there'd be if a row were written by itself.
+pub data Savings { kerned_rows: Map<Size, Int>, blank_row: Int }
 
-  // Rows that are alike save as much, and most of a block's are.
-  var known = Map<List<(Size, Spacing)>, Int>()
-  rows.map(row => {
-    cells = by_row.get(row) else []
-    known.get_or_insert_by(spacings(cells), () => {
-      alone = Block { rows: [row], columns: @columns, cells }
-      alone.plan().length + @length_without(row) - length
-    })
-  })
+// This works out what each row changes, since planning the block again without it takes too long.
+pub fn Block.savings(self) -> Savings {
+  require @rows.size > 1
+
+  (rows, columns) = (@lines(:rows), @lines(:columns))
+  contests =
+    Map<Size, Contest>.of_pairs(columns.kerned.map((glyph, line) => (glyph, Contest.of(line))))
+  by_rows = Ranking.of(rows.cost())
+  var column_cost = columns.cost()
+  length = min(by_rows.cost.length(), column_cost.length())
+
+  // This is without a blank row. Any other row differs from that only at its cells.
+  for _, contest in contests { column_cost.remove_pair(contest, unkerned, times: 1) }
+  by_columns = Ranking.of(column_cost)
+
+  var kerned_rows = Map<Size, Int>()
+  for row, cells in @cells.group_by(cell => cell.row) {
+    var change = Cost {}
+    for cell in cells {
+      change.remove_pair(contests[cell.column], unkerned, times: -1)
+      change.remove_pair(contests[cell.column], cell.spacing, times: 1)
+    }
+
+    rest = min(by_rows.length_without(rows.tally(row)), by_columns.length_after(change))
+    kerned_rows[row] = length_alone(rows.tally(row)) + rest - length
+  }
+
+  rest = min(by_rows.length_without(rows.blank), by_columns.cost.length())
+  Savings { kerned_rows, blank_row: rest - length }
 }
 
-fn Block.length_without(self, row: Size) -> Int {
-  rows = @rows.filter(other => other != row)
-  cells = @cells.filter(cell => cell.row != row)
-  Block { rows, columns: @columns, cells }.plan().length
+fn length_alone(line: Tally) -> Int {
+  line.size - max(line.count(unkerned), line.count(line.commonest()) - 1)
 }
 
 // A row's cells, in a form that can be compared with another row's.
@@ -63,7 +79,7 @@ fn Block.plan_along(self, direction: Direction) -> Plan {
   // Blank lines only matter if they've been outvoted, and then there are few of them.
   glyphs: List<Size> = if base == unkerned { lines.kerned.keys() } else { copy lines.glyphs }
   exceptions = glyphs.filter_map(glyph => (glyph, try exception_for(lines.tally(glyph), base)))
-  Plan { base, direction, lines: exceptions, length: cost.entries - cost.votes[base] }
+  Plan { base, direction, lines: exceptions, length: cost.length() }
 }
 
 fn exception_for(line: Tally, base: Spacing) -> Spacing? {
@@ -119,3 +135,54 @@ fn Cost.add_line(edit self, line: Tally, times: Int) {
 }
 
 fn Cost.vote(edit self, spacing: Spacing, times: Int) { @votes.get_or_insert(spacing, 0) += times }
+
+fn Cost.length(self) -> Int { @entries - @votes[most_voted(@votes)] }
+
+// A line's commonest spacings, and those that are one pair short of that.
+data Contest { commonest: Set<Spacing> = Set(), runners_up: List<Spacing> = [] }
+
+fn Contest.of(line: Tally) -> Contest {
+  most = line.count(line.commonest())
+  var contest = Contest {}
+  for spacing, count in line.counts {
+    if count == most { contest.commonest.add(spacing) }
+    if count == most - 1 { contest.runners_up.push(spacing) }
+  }
+
+  contest
+}
+
+// Takes a pair with this spacing out of a line that has others. With -1 times, it undoes that.
+fn Cost.remove_pair(edit self, line: Contest, spacing: Spacing, times: Int) {
+  is_commonest = line.commonest.has(spacing)
+  if is_commonest and line.commonest.size == 1 {
+    for other in line.runners_up { @vote(other, times) }
+  } else {
+    @entries -= times
+    if is_commonest { @vote(spacing, -times) }
+  }
+}
+
+// A cost, and its spacings with the most voted first.
+data Ranking { cost: Cost, spacings: List<Spacing> }
+
+fn Ranking.of(take cost: Cost) -> Ranking {
+  ranked = cost.votes.keys().sorted_by(spacing => -cost.votes[spacing])
+  Ranking { cost, spacings: ranked }
+}
+
+fn Ranking.length_without(self, line: Tally) -> Int {
+  var change = Cost {}
+  change.add_line(line, times: -1)
+  @length_after(change)
+}
+
+// The best base is then a spacing whose votes have changed, or the first of the others.
+fn Ranking.length_after(self, take change: Cost) -> Int {
+  if @spacings.first_where(spacing => not change.votes.has(spacing)) is some(first) {
+    change.vote(first, 0)
+  }
+
+  for spacing, edit votes in change.votes { votes += @cost.votes.get(spacing) else 0 }
+  @cost.entries + change.length()
+}

@@ -168,12 +168,16 @@ fn Side.worth_keeping(self, class: GivenClass, glyphs: [Size], others: Groups) -
 
 // Returns the newcomers that could each leave the group without lengthening the table.
 fn Side.saving_nothing(self, newcomers: [Size], glyphs: [Size], others: Groups) -> Set<Size> {
-  var saved = Map<Size, Int>.of(newcomers, glyph => (glyph, 0))
+  // A glyph is blank in most blocks, so `extra` has just how it differs from one that's blank in
+  // all.
+  var if_blank = 0, extra = Map<Size, Int>.of(glyphs, glyph => (glyph, 0))
   @each_block(glyphs, others, block => {
-    for at, saving in block.savings(newcomers) { saved[newcomers[at]] += saving }
+    savings = block.savings()
+    if_blank += savings.blank_row
+    for glyph, saving in savings.kerned_rows { extra[glyph] += saving - savings.blank_row }
   })
 
-  Set.of(newcomers.filter(glyph => saved[glyph] <= 0))
+  Set.of(newcomers.filter(glyph => if_blank + extra[glyph] <= 0))
 }
 
 fn Side.is_shorter_as_class(self, glyphs: [Size], others: Groups) -> Bool {
