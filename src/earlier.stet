@@ -192,6 +192,13 @@ fn discard(folder: Path, draft: Str) -> Text? {
     removed == inside(inside(folder, draft), finder_file) or result_id_of(file: removed) returned _
   }
 
+  // It only moves the folder itself, and the two files in it, which it may move back.
+  claim before io.rename_new(from, _, _) {
+    from == inside(folder, draft)
+      or any name in file_names { from == inside(inside(folder, draft), name) }
+      or io.rename_new(to: from) returned _
+  }
+
   path = inside(folder, draft)
   if remove_if_untouched(path) { return none }
 

@@ -266,7 +266,12 @@ fn read_font(sandbox: grants.Readable, options: Options) -> Font {
   }
 
   proof font.nothing_is_missing(glyph_list, glyphs, group_list, groups, file)
-  Font { groups, classes, kerning: flatten(file, classes), entry_count: file.entries.size }
+  kerning = flatten(file, classes)
+  prove every pair: Pair {
+    kerning.spacing(pair) == ufo.spacing(group_list, kerning_list, pair)
+  }
+
+  Font { groups, classes, kerning, entry_count: file.entries.size }
 }
 
 fn run(options: Options) {

@@ -43,8 +43,13 @@ pub fn save<E>(
     files.read,
     earlier.replace,
   ]
-  claim if if_taken is :refuse { earlier.replace never called }
-  claim before io.rename_new(from, _, _) { file_details.make_folder(path: from) returned _ }
+
+  // Once `place` has returned false, it's `earlier.replace` whose claims say what's renamed.
+  claim if if_taken is :refuse { earlier.replace never called and not place returned false }
+  claim before io.rename_new(from, _, _) {
+    place returned false or file_details.make_folder(path: from) returned _
+  }
+
   claim before io.remove_tree(removed, _) { file_details.make_folder(path: removed) returned _ }
 
   claim if succeeds {
@@ -54,7 +59,7 @@ pub fn save<E>(
   // The draft gets its name only once its files have been found to have the table's spacing and
   // classes, and the other groups.
   claim before io.rename_new(from, _, _) {
-    any fill_draft(_, filled, written, copied) returned _ {
+    place returned false or any fill_draft(_, filled, written, copied) returned _ {
       from == inside(folder, filled) and identical(written, condensed) and copied == old_groups
     }
   }
