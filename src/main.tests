@@ -559,6 +559,53 @@ test "a .DS_Store goes with the result" with scenarios {
   })
 }
 
+test "my bold folder and my edit outlast a session of trials" with scenarios {
+  lines: List<Str> = ["public.kern1.A Agrave Aring Atilde / V / -80"]
+  with_classes("A Aacute Agrave Aring Atilde V", ["public.kern1.A: A Aacute"], lines, () => {
+    bold_groups = groups_value(["public.kern1.A: A Aacute Agrave"])
+    scenarios.write_file("font/bold/groups.plist", encoded(bold_groups))
+    write_kerning("bold", ["public.kern1.A / V / -60", "Aacute / V / 60"])
+    expect_protected("bold", "groups.plist")
+    expect_one_slip("bold", "Aacute V is 60, but 2 of 2 similar pairs are -60 (wrong sign?)")
+    expect_gains("--folder font", 4, "Agrave, Aring, Atilde", wrote)
+
+    refused = run_command("--folder font --kerning bold/kerning.plist --regroup --dry-run")
+    expect refused.exit_code == 2 and refused.stdout == "" and refused.stderr.contains("--groups")
+
+    scenarios.write_file("font/classes/.DS_Store", "Bud1\n")
+    write_kerning("trials", ["public.kern1.A Aring / V / -70"])
+    expect_gains("--folder font --kerning trials/kerning.plist --replace", 2, "Aring", replaced)
+
+    write_kerning("classes", ["public.kern1.A / V / -70", "Aring / V / -65"])
+    expect_protected("classes", "kerning.plist")
+    expect_one_slip(
+      "classes",
+      "Aring V is -65, but 2 of 2 similar pairs are -70 (nudged by accident?)",
+    )
+  })
+}
+
+fn write_kerning(folder: Str, lines: [Str]) {
+  scenarios.write_file("font/{folder}/kerning.plist", encoded(kerning_value(lines)))
+}
+
+fn expect_one_slip(folder: Str, slip: Str) {
+  expect run_command("{read_result.replace("classes", folder)} --dry-run")
+    == CommandResult { stdout: "{slipped_findings[..5].join("\n")}\n  {slip}\n" }
+}
+
+fn expect_gains(command: Str, pairs_read: Int, newcomers: Str, last_line: Str) {
+  expect_report(command, [
+    "Pairs read:     {pairs_read}",
+    "Entries:        1, including 0 exceptions",
+    "Left classes:   1, including 1 of yours",
+    "  public.kern1.A gains {newcomers}",
+    "Right classes:  0, including 0 of yours",
+    "Possible slips: 0",
+    last_line,
+  ])
+}
+
 type Edit =
   | flip_bit(at: u16)
   | insert(at: u16, byte: u8)
