@@ -1,8 +1,8 @@
 #!/usr/bin/env python3
 """Builds on fonts that have a class of thousands of glyphs, each of which should take seconds."""
-import itertools
 import os
 import subprocess
+from concurrent.futures import ThreadPoolExecutor
 
 from checks import LEFT, RIGHT, flatten, load, save_classes
 
@@ -50,7 +50,11 @@ def check(folder, groups, entries, length):
 for font in many_join_with_an_exception_each, no_entry_names_the_class:
     check(font.__name__, *font())
 
-for (given, usual), odd, side in itertools.product(
-    [("all", "unkerned"), ("all", "kerned"), ("two", "kerned")], ["own_glyph", "one_glyph", "large_class"], ["left", "right"]
-):
-    check(f"{given}-{usual}-{odd}-{side}", *make_font(given, usual, odd, side))
+with ThreadPoolExecutor(2) as pool:
+    shapes = [
+        (given, usual, odd, side)
+        for given, usual in [("all", "unkerned"), ("all", "kerned"), ("two", "kerned")]
+        for odd in ["own_glyph", "one_glyph", "large_class"]
+        for side in ["left", "right"]
+    ]
+    list(pool.map(lambda shape: check("-".join(shape), *make_font(*shape)), shapes))
