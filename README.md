@@ -76,8 +76,8 @@ of the kerning:
 `--regroup` uses your classes only to learn the spacing, and then groups as if you had none.
 
 Time and memory go by the number of pairs that your entries reach. 150 classes of ten on each side,
-with 5,000 entries, take about a second. One entry between two classes of 3,000 takes 16 s and 2.5
-GB.
+with 5,000 entries, take about a second, and a class of 20,000 with an exception for each glyph takes
+about three. One entry between two classes of 3,000 takes 16 s and 2.5 GB.
 
 ## Files and options
 
@@ -97,8 +97,9 @@ to choose with `--groups`. Otherwise it exits with 2, even in a dry run or with 
 `--dry-run` prints the report and writes no files.
 
 It exits with 1 for a faulty value, a missing glyph or class, or a glyph in two classes on one side,
-with 2 for a wrong option, an unreadable file or an `--out` that exists and isn't to be replaced or
-can't be, and with 3 if the output couldn't be written.
+with 2 for a wrong or missing option, a file that's unreadable or changes as it's read, or an `--out`
+that exists and isn't to be replaced or can't be, and with 3 if the output couldn't be written or a
+folder had to be kept.
 
 ## How it groups
 
@@ -136,11 +137,14 @@ src/output.stet and src/earlier.stet.
 - Without `--replace`, nothing is overwritten, and only the run's own draft is renamed or removed.
 - With `--replace`, the finished draft is only swapped with `--out` after a check that `--out` is an
   earlier result and holds none of the run's inputs. A replacement that succeeds has made the swap,
-  and then run the step that removes the earlier result.
+  and hasn't undone it.
+- After a swap, a file other than `.DS_Store` is only deleted once it's been read and has passed the
+  check on its mark.
 
-**It isn't proved that `--replace` deletes only what it should.** The check on `--out`, the removal,
-and putting the earlier result back after a failure are only tested. The rules about files also rely
-on Stet's library and the system to refuse a name that's taken, and to swap two folders in one step.
+**It isn't proved that those checks tell your files from a result.** The mark, the check on `--out`,
+the timing against what you save, and putting the earlier result back after a failure are only
+tested. The rules about files also rely on Stet's library and the system to refuse a name that's
+taken, and to swap two folders in one step.
 
 **Checked on every run**
 
@@ -178,5 +182,9 @@ If either check fails, the run stops and leaves no output.
 - The printing of the report, of faults and of missing glyphs, and the exit codes.
 - A crash or a second run leaves both files or neither, and with `--replace` both earlier files or
   both new ones.
+- That a result with any change to either file isn't replaced, and that what you save in `--out`
+  survives. A file is saved before each of a run's file operations in turn.
+- That the right groups are read with your kerning. Many spellings and links are tried without
+  `--groups`, and so is each order of replacing a result and putting it back while it's read.
 - If the new result or its report can't be written, you still have the earlier one. Each of the
   replacement's file calls is made to fail in turn.

@@ -267,6 +267,8 @@ fn read_font(sandbox: grants.Readable, options: Options) -> Font {
 
   proof font.nothing_is_missing(glyph_list, glyphs, group_list, groups, file)
   kerning = flatten(file, classes)
+
+  // The claim on spacing, above, needs this step.
   prove every pair: Pair {
     kerning.spacing(pair) == ufo.spacing(group_list, kerning_list, pair)
   }
