@@ -1,31 +1,7 @@
-"""Helpers for the scripts, which run the built program with the real plistlib."""
-import os
-import plistlib
-import subprocess
-import sys
+"""Checks a written result by the rules alone. This shares no code with the program, so that they can't share a mistake."""
 from collections import Counter
-from pathlib import Path
 
-sys.dont_write_bytecode = True
-sys.path.insert(0, str(Path(__file__).resolve().parent.parent / "sample"))
-from make_font import SLIPS, make_font, save
-
-LEFT, RIGHT = "public.kern1.", "public.kern2."
-
-
-def run(folder, *options, exit_code=0):
-    done = subprocess.run([os.environ["PROGRAM"], "--folder", folder, *options], capture_output=True, text=True)
-    assert done.returncode == exit_code, done
-    return done
-
-
-def load(folder, name):
-    return plistlib.loads(Path(folder, name).read_bytes())
-
-
-def save_classes(folder, glyphs, groups, entries):
-    save(folder, glyphs, entries)
-    Path(folder, "groups.plist").write_bytes(plistlib.dumps(groups, sort_keys=False))
+from harness import LEFT, RIGHT, load
 
 
 def flatten(groups, entries):

@@ -1,12 +1,11 @@
 #!/usr/bin/env python3
 """Makes each small edit to a kerning file. It must then be read as all that it says, or else be refused."""
-import os
 import re
-import subprocess
 from concurrent.futures import ThreadPoolExecutor
 from pathlib import Path
 
-from checks import check_output, save
+from checks import check_output
+from harness import run, save
 
 # With a DOCTYPE, an XML parser takes an unknown entity for one that's defined elsewhere.
 HEAD = """<?xml version="1.0" encoding="UTF-8"?>
@@ -74,7 +73,7 @@ def try_file(number, xml):
     folder = f"font{number}"
     save(folder, GLYPHS, {})
     Path(folder, "kerning.plist").write_text(HEAD + xml)
-    done = subprocess.run([os.environ["PROGRAM"], "--folder", folder], capture_output=True, text=True)
+    done = run(folder, exit_code=None)
     pairs = pairs_in(xml)
     if pairs is None:
         is_refused = done.returncode in (1, 2) and done.stderr.startswith("kernclass: kerning.plist: ")

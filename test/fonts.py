@@ -5,7 +5,8 @@ import plistlib
 import random
 from pathlib import Path
 
-from checks import SLIPS, check_output, make_font, run, save, save_classes
+from checks import check_output
+from harness import SLIPS, make_font, run, run_tests, save, save_classes, snapshot
 
 glyphs, pairs = make_font()
 
@@ -130,22 +131,14 @@ def test_own_files_are_never_changed():
     os.symlink("empty", "own/link")
     os.symlink("nowhere", "own/dangling")
 
-    def snapshot():
-        return {
-            path: (path.lstat().st_ino, path.lstat().st_ctime_ns, path.is_file() and path.read_bytes())
-            for path in Path("own").rglob("*")
-        }
-
-    before = snapshot()
+    before = snapshot("own", with_stamps=True)
     run("own", "--dry-run")
     for taken in "kerning.plist", "glyphs.plist", "empty", "link", "dangling":
         assert "already exists" in run("own", "--out", taken, exit_code=2).stderr
-        assert snapshot() == before
+        assert snapshot("own", with_stamps=True) == before
 
     run("own")
-    assert {path: state for path, state in snapshot().items() if "classes" not in path.parts} == before
+    assert {path: state for path, state in snapshot("own", with_stamps=True).items() if "classes" not in path.parts} == before
 
 
-for name, test in list(globals().items()):
-    if name.startswith("test_"):
-        test()
+run_tests(globals())

@@ -5,10 +5,11 @@ from collections import Counter
 from concurrent.futures import ThreadPoolExecutor
 from pathlib import Path
 
-from checks import LEFT, RIGHT, check_output, flatten, load, run, save, save_classes
+from checks import check_output, flatten
+from harness import LEFT, RIGHT, load, run, save, save_classes
 
 
-def make_font(chance):
+def random_font_with_groups(chance):
     """Its glyphs follow a few patterns, which its classes follow more or less. Some names clash."""
     glyphs = [f"g{number}" for number in range(chance.randint(2, 24))] + ["g0_2"]
     noise = chance.choice([0, 0.03, 0.1, 0.4])
@@ -75,7 +76,7 @@ def odd_pairs(written, kerning, pairs):
 
 def try_font(seed):
     """Returns the report."""
-    glyphs, groups, entries = make_font(random.Random(seed))
+    glyphs, groups, entries = random_font_with_groups(random.Random(seed))
     pairs = flatten(groups, entries)
     folder = f"font{seed}"
     save_classes(folder, glyphs, groups, entries)

@@ -7,19 +7,12 @@ import subprocess
 from concurrent.futures import ThreadPoolExecutor
 from pathlib import Path
 
-from checks import LEFT, RIGHT, flatten, load, make_font, run, save, save_classes
+from checks import flatten
+from harness import LEFT, RIGHT, load, load_entries, make_font, run, run_tests, save, save_classes, snapshot, start
 
 glyphs, pairs = make_font()
 mended = {**pairs, ("Aacute", "V"): -80, ("V", "V"): 5, ("W", "V"): 5}
 save("mended", glyphs, mended)
-
-
-def command(folder, *options):
-    return [os.environ["PROGRAM"], "--folder", folder, "--replace", *options]
-
-
-def snapshot(folder):
-    return {str(path.relative_to(folder)): path.is_file() and path.read_bytes() for path in Path(folder).rglob("*")}
 
 
 def mend_after_first_run(folder):
@@ -96,8 +89,7 @@ def test_lost_report():
     reader, closed_pipe = os.pipe()
     os.close(reader)
     for stdout in closed_pipe, os.open("/dev/full", os.O_WRONLY):
-        done = subprocess.run(command("lost"), stdout=stdout, stderr=subprocess.PIPE, text=True)
-        assert done.returncode == 3 and "the report is incomplete" in done.stderr, done
+        assert "the report is incomplete" in run("lost", "--replace", stdout=stdout, exit_code=3).stderr
         assert snapshot("lost") == before
 
 
@@ -112,7 +104,7 @@ def first_run_with_long_report(folder):
 
 
 def start_report(folder):
-    process = subprocess.Popen(command(folder), stdout=subprocess.PIPE, stderr=subprocess.PIPE, text=True)
+    process = start(folder, "--replace")
     assert process.stdout.readline().startswith("Pairs read:")
     return process
 
@@ -157,7 +149,7 @@ def test_edit_from_a_shell_inside_the_earlier_result():
 
 def test_runs_at_once():
     save("busy", glyphs, pairs)
-    runs = [subprocess.Popen(command("busy"), stdout=subprocess.PIPE, text=True) for _ in range(6)]
+    runs = [start("busy", "--replace") for _ in range(6)]
     verbs = [each.communicate()[0].splitlines()[-1].split()[0] for each in runs]
     assert sorted(verbs) == ["Replaced"] * 5 + ["Wrote"]
     assert [each.returncode for each in runs] == [0] * 6
@@ -178,12 +170,11 @@ def test_reading_during_replacements():
     def keep_reading(out):
         options = "--kerning", "classes/kerning.plist", "--groups", "classes/groups.plist", "--out", out
         for _ in range(40):
-            done = subprocess.run(command("racing", *options), capture_output=True, text=True)
+            done = run("racing", "--replace", *options, exit_code=None)
             if done.returncode != 0:
                 assert done.returncode == 2 and "classes/" in done.stderr and not os.path.exists(f"racing/{out}"), done
                 continue
-            rows = load("racing", f"{out}/kerning.plist")
-            entries = {(left, right): units for left, row in rows.items() for right, units in row.items()}
+            entries = load_entries("racing", f"{out}/kerning.plist")
             assert flatten(load("racing", f"{out}/groups.plist"), entries) in (usual, looser)
             shutil.rmtree(f"racing/{out}")
 
@@ -192,6 +183,4 @@ def test_reading_during_replacements():
             job.result()
 
 
-for name, test in list(globals().items()):
-    if name.startswith("test_"):
-        test()
+run_tests(globals())

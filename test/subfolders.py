@@ -5,7 +5,8 @@ import os
 import shutil
 from pathlib import Path
 
-from checks import check_output, flatten, run, save, save_classes
+from checks import check_output, flatten
+from harness import run, save, save_classes
 
 glyphs = ["A", "Aacute", "Agrave", "V"]
 top_groups, own_groups = {"public.kern1.A": ["A", "Aacute"]}, {"public.kern1.A": ["A", "Aacute", "Agrave"]}

@@ -1,8 +1,9 @@
 #!/usr/bin/env python3
-"""Condenses a font far larger than one that's kerned by hand, with a mistake in one pair of each 500."""
+"""Condenses over 250,000 pairs of a font that has no classes, with a mistake in one pair of each 500."""
 import random
 
-from checks import check_output, run, save
+from checks import check_output
+from harness import run, save
 
 chance = random.Random(2)
 families = [[f"g{family}.{cousin}" for cousin in range(1 + family % 19)] for family in range(120)]

@@ -1,9 +1,9 @@
 #!/usr/bin/env python3
 """Builds on a font with 150 classes of ten glyphs on each side and 5,000 entries, which should take seconds."""
 import random
-import time
 
-from checks import LEFT, RIGHT, check_output, flatten, run, save_classes
+from checks import check_output, flatten
+from harness import LEFT, RIGHT, run, save_classes
 
 chance = random.Random(3)
 families = {f"g{family}": [f"g{family}.{cousin}" for cousin in range(10)] for family in range(150)}
@@ -21,7 +21,5 @@ while len(entries) < 5_000:
     entries[random_key(LEFT), random_key(RIGHT)] = -5 * chance.randint(1, 20)
 
 save_classes("large", glyphs, groups, entries)
-started = time.monotonic()
-run("large")
-assert time.monotonic() - started < 30
+run("large", timeout=30)
 check_output("large", glyphs, flatten(groups, entries), groups)

@@ -1,10 +1,9 @@
 #!/usr/bin/env python3
 """Builds on fonts that have a class of thousands of glyphs, each of which should take seconds."""
-import os
-import subprocess
 from concurrent.futures import ThreadPoolExecutor
 
-from checks import LEFT, RIGHT, flatten, load, save_classes
+from checks import flatten
+from harness import LEFT, RIGHT, load, load_entries, run, save_classes
 
 
 def named(letter, count):
@@ -22,7 +21,7 @@ def no_entry_names_the_class():
     return {f"{LEFT}a": named("l", 20_000)}, {(f"l{i}", f"r{i}"): -10 - i % 50 for i in range(10_000)}, 10_000
 
 
-def make_font(given, usual, odd, side):
+def font_of_shape(given, usual, odd, side):
     """20,000 glyphs have the usual kerning, and all but two have an odd pair. The given class has all, or those two."""
     own, other = (LEFT, RIGHT) if side == "left" else (RIGHT, LEFT)
     glyphs = named("l", 20_000)
@@ -40,9 +39,9 @@ def make_font(given, usual, odd, side):
 def check(folder, groups, entries, length):
     pairs = flatten(groups, entries)
     save_classes(folder, sorted(set().union(*groups.values(), *pairs)), groups, entries)
-    subprocess.run([os.environ["PROGRAM"], "--folder", folder], stdout=subprocess.DEVNULL, check=True, timeout=30)
+    run(folder, timeout=30)
 
-    written = {(left, right): units for left, row in load(folder, "classes/kerning.plist").items() for right, units in row.items()}
+    written = load_entries(folder, "classes/kerning.plist")
     assert len(written) == length, (folder, len(written))
     assert {pair: units for pair, units in flatten(load(folder, "classes/groups.plist"), written).items() if units} == pairs, folder
 
@@ -57,4 +56,4 @@ with ThreadPoolExecutor(2) as pool:
         for odd in ["own_glyph", "one_glyph", "large_class"]
         for side in ["left", "right"]
     ]
-    list(pool.map(lambda shape: check("-".join(shape), *make_font(*shape)), shapes))
+    list(pool.map(lambda shape: check("-".join(shape), *font_of_shape(*shape)), shapes))
