@@ -9,22 +9,34 @@ fn main_without_python() -> u8 {
   with Plists = FakePlists {} { main() }
 }
 
-fn with_font(scene: fn()) {
-  usual = dict([("V", :integer(-80)), ("W", :integer(-80))])
-  slipped = dict([("V", :integer(-80)), ("W", :integer(80))])
-  kerning = encoded(dict([("A", usual), ("Aacute", usual), ("Agrave", slipped)]))
-  glyphs = encoded(names("A Aacute Agrave V W"))
-  few_glyphs = encoded(names("A Aacute V"))
-  faulty = encoded(dict([("A", dict([("V", :text("-80"))])), ("T", :integer(1))]))
-  files: List<(Str, [u8])> = [
-    ("font/kerning.plist", kerning),
-    ("font/glyphs.plist", glyphs),
-    ("font/few.plist", few_glyphs),
-    ("font/faulty.plist", faulty),
-    ("font/garbage.plist", "?".bytes),
+// The groups and kerning are lines such as helpers.tests reads.
+data TestFont {
+  glyphs: Text,
+  groups: List<Str>? = none,  // With none, there's no groups.plist.
+  kerning: List<Str>,
+  other_kernings: List<(Str, List<Str>)> = [],  // each with the name of its file
+}
+
+// Runs the scene on a machine that has the font in the folder "font".
+fn with_font(sample: TestFont, program: concurrent fn() -> u8 = main_without_python, scene: fn()) {
+  var values: List<(Str, Value)> = [
+    ("glyphs.plist", names(sample.glyphs)),
+    ("kerning.plist", kerning_value(sample.kerning)),
   ]
 
-  scenarios.run(main_without_python, autostart: false, files: files, scene)
+  if sample.groups is some(lines) { values.push(("groups.plist", groups_value(lines))) }
+  for (name, lines) in sample.other_kernings { values.push((name, kerning_value(lines))) }
+
+  contents = values.map(((name, value)) => ("font/{name}", encoded(value)))
+  files: List<(Str, [u8])> = contents.map(file => (file.0[..], file.1[..]))
+  scenarios.run(program, autostart: false, files: files, scene)
+}
+
+fn write_plist(name: Str, value: Value) { scenarios.write_file("font/{name}", encoded(value)) }
+
+const classless_font = TestFont {
+  glyphs: "A Aacute Agrave V W",
+  kerning: ["A Aacute Agrave / V W / -80", "Agrave / W / 80"],
 }
 
 const findings = """
@@ -46,7 +58,7 @@ fn written_groups() -> Value? {
 }
 
 test "a font is condensed once, and its output isn't replaced unasked" with scenarios {
-  with_font(() => {
+  with_font(classless_font, () => {
     expect run_command("--folder font") == CommandResult {
       stdout: "{findings}Wrote groups.plist and kerning.plist in font/classes\n",
     }
@@ -64,14 +76,17 @@ test "a font is condensed once, and its output isn't replaced unasked" with scen
 }
 
 test "a dry run reports the same, and writes nothing" with scenarios {
-  with_font(() => {
+  with_font(classless_font, () => {
     expect run_command("--folder font --dry-run") == CommandResult { stdout: findings }
     expect not has_output()
   })
 }
 
 test "missing glyphs and faulty values are all reported, and nothing is written" with scenarios {
-  with_font(() => {
+  with_font(classless_font, () => {
+    write_plist("few.plist", names("A Aacute V"))
+    write_plist("faulty.plist", dict([("A", dict([("V", :text("-80"))])), ("T", :integer(1))]))
+    scenarios.write_file("font/garbage.plist", "?")
     expect run_command("--folder font --glyphs few.plist") == CommandResult {
       exit_code: 1,
       stderr: "kernclass: kerning.plist: Agrave isn't in the glyph list (2 pairs)\n"
@@ -108,8 +123,8 @@ test "faulty groups are reported, and nothing is written" with scenarios {
     ),
   )
 
-  with_font(() => {
-    scenarios.write_file("font/groups.plist", encoded(groups))
+  with_font(classless_font, () => {
+    write_plist("groups.plist", groups)
     expect run_command("--folder font")
       == CommandResult { exit_code: 1, stderr: "kernclass: groups.plist: {message}\n" }
     expect not has_output()
@@ -117,23 +132,21 @@ test "faulty groups are reported, and nothing is written" with scenarios {
 }
 
 test "kerning that names a class is spaced by it, if it's defined and on that side" with scenarios {
-  with_font(() => {
+  with_font(classless_font, () => {
     row = dict([("V", :integer(-80)), ("W", :integer(-80))])
     kerning = dict([("public.kern1.A", row), ("Agrave", dict([("W", :integer(80))]))])
-    scenarios.write_file("font/kerning.plist", encoded(kerning))
+    write_plist("kerning.plist", kerning)
     expect run_command("--folder font") == CommandResult {
       exit_code: 1,
       stderr: "kernclass: kerning.plist: public.kern1.A isn't in the groups (2 pairs)\n",
     }
 
     groups = dict([("public.kern1.A", names("A Aacute Agrave"))])
-    scenarios.write_file("font/groups.plist", encoded(groups))
+    write_plist("groups.plist", groups)
     expect run_command("--folder font --regroup --dry-run")
       == CommandResult { stdout: findings.replace("read:     6", "read:     3") }
 
-    scenarios.write_file("font/kerning.plist", encoded(dict([
-      ("V", dict([("public.kern1.A", :integer(1))])),
-    ])))
+    write_plist("kerning.plist", dict([("V", dict([("public.kern1.A", :integer(1))]))]))
     refused = run_command("--folder font")
     expect refused.exit_code == 1
       and refused.stderr.contains("public.kern1.A is a class for the other")
@@ -150,22 +163,22 @@ test "my classes are kept unless I regroup, and my other groups always are" with
     (" --regroup", dict([other, ("public.kern1.A", names("A Aacute Agrave")), formed])),
   )
 
-  with_font(() => {
-    scenarios.write_file("font/groups.plist", encoded(dict([mine, other])))
+  with_font(classless_font, () => {
+    write_plist("groups.plist", dict([mine, other]))
     expect run_command("--folder font{option}").exit_code == 0
     expect written_groups() == written
   })
 }
 
 test "a file that --groups names must exist, and is read in place of groups.plist" with scenarios {
-  with_font(() => {
+  with_font(classless_font, () => {
     expect run_command("--folder font --groups groups.plist").exit_code == 2
     scenarios.write_file("font/groups.plist", "?")
     expect run_command("--folder font")
       == CommandResult { exit_code: 2, stderr: "kernclass: groups.plist: Invalid file\n" }
     expect not has_output()
 
-    scenarios.write_file("font/shared.plist", encoded(dict([])))
+    write_plist("shared.plist", dict([]))
     expect run_command("--folder font --groups shared.plist --dry-run")
       == CommandResult { stdout: findings }
   })
@@ -173,15 +186,15 @@ test "a file that --groups names must exist, and is read in place of groups.plis
 
 test "a file that holds a single value is refused" with scenarios {
   value = each(Value.text("A"), Value.integer(1), Value.real(0.5), Value.other("a date"))
-  with_font(() => {
-    scenarios.write_file("font/kerning.plist", encoded(value))
+  with_font(classless_font, () => {
+    write_plist("kerning.plist", value)
     refused = run_command("--folder font")
     expect refused.exit_code == 1 and refused.stderr.contains("top level: expected a dictionary")
   })
 }
 
 test "a name that leaves the folder is refused" with scenarios {
-  with_font(() => {
+  with_font(classless_font, () => {
     refused = run_command(
       each(
         "--folder font --kerning ../k",
@@ -196,25 +209,14 @@ test "a name that leaves the folder is refused" with scenarios {
 }
 
 test "whatever fails, both files are written or neither is" with scenarios {
-  with_font(() => check_all_or_nothing("--folder font"))
+  with_font(classless_font, () => check_all_or_nothing("--folder font"))
 }
 
 test "two runs at once act as if one ran after the other" with scenarios {
-  with_font(() => check_concurrent("--folder font", each("--folder font", "--folder font --out b")))
-}
-
-// Runs the scene on a font that has these glyphs, groups and kerning.
-fn with_classes(glyphs: Str, groups: [Str], lines: [Str], scene: fn()) {
-  glyph_file = encoded(names(glyphs))
-  groups_file = encoded(groups_value(groups))
-  kerning_file = encoded(kerning_value(lines))
-  files: List<(Str, [u8])> = [
-    ("font/glyphs.plist", glyph_file),
-    ("font/groups.plist", groups_file),
-    ("font/kerning.plist", kerning_file),
-  ]
-
-  scenarios.run(main_without_python, autostart: false, files: files, scene)
+  with_font(
+    classless_font,
+    () => check_concurrent("--folder font", each("--folder font", "--folder font --out b")),
+  )
 }
 
 fn expect_report(command: Str, lines: [Str]) {
@@ -224,14 +226,17 @@ fn expect_report(command: Str, lines: [Str]) {
 const wrote = "Wrote groups.plist and kerning.plist in font/classes"
 
 test "my classes are built on, and the output can be read again" with scenarios {
-  groups: List<Str> = ["public.kern1.A_left: Aacute A", "public.kern2.V: V W", "capitals: T A V"]
-  lines: List<Str> = [
-    "public.kern1.A_left / public.kern2.V / -80",
-    "Agrave Acircumflex / V W / -80",
-    "T Tcaron / o / -60",
-  ]
+  sample = TestFont {
+    glyphs: "A Aacute Agrave Acircumflex T Tcaron V W o",
+    groups: ["public.kern1.A_left: Aacute A", "public.kern2.V: V W", "capitals: T A V"],
+    kerning: [
+      "public.kern1.A_left / public.kern2.V / -80",
+      "Agrave Acircumflex / V W / -80",
+      "T Tcaron / o / -60",
+    ],
+  }
 
-  with_classes("A Aacute Agrave Acircumflex T Tcaron V W o", groups, lines, () => {
+  with_font(sample, () => {
     expect_report("--folder font", [
       "Pairs read:     7",
       "Entries:        2, including 0 exceptions",
@@ -265,14 +270,17 @@ test "my classes are built on, and the output can be read again" with scenarios 
 }
 
 test "my exceptions that crossed are written afresh, in more entries" with scenarios {
-  groups: List<Str> = ["public.kern1.A: A Aacute Agrave", "public.kern2.V: V W Wacute Y"]
-  lines: List<Str> = [
-    "public.kern1.A / public.kern2.V / -80",
-    "public.kern1.A / Y / -100",
-    "Aacute / public.kern2.V / -40",
-  ]
+  sample = TestFont {
+    glyphs: "A Aacute Agrave V W Wacute Y",
+    groups: ["public.kern1.A: A Aacute Agrave", "public.kern2.V: V W Wacute Y"],
+    kerning: [
+      "public.kern1.A / public.kern2.V / -80",
+      "public.kern1.A / Y / -100",
+      "Aacute / public.kern2.V / -40",
+    ],
+  }
 
-  with_classes("A Aacute Agrave V W Wacute Y", groups, lines, () => {
+  with_font(sample, () => {
     expect_report("--folder font", [
       "Pairs read:     3",
       "Entries:        4, including 3 exceptions",
@@ -285,10 +293,15 @@ test "my exceptions that crossed are written afresh, in more entries" with scena
 }
 
 test "a new class is listed, under a name that I haven't taken" with scenarios {
-  lines: List<Str> = ["public.kern1.T public.kern1.P / A / -30", "T Tcaron / o / -60"]
-  with_classes("A F P T Tcaron o", [], lines, () => {
+  sample = TestFont {
+    glyphs: "A F P T Tcaron o",
+    groups: [],
+    kerning: ["public.kern1.T public.kern1.P / A / -30", "T Tcaron / o / -60"],
+  }
+
+  with_font(sample, () => {
     groups = groups_value(["public.kern1.T: F F", "public.kern1.P: P"])
-    scenarios.write_file("font/family/shared.plist", encoded(groups))
+    write_plist("family/shared.plist", groups)
     expect_report("--folder font --groups family/shared.plist --dry-run", [
       "Pairs read:     4",
       "Entries:        3, including 0 exceptions",
@@ -301,13 +314,13 @@ test "a new class is listed, under a name that I haven't taken" with scenarios {
 }
 
 test "regrouping reports as if I had no classes" with scenarios {
-  groups: List<Str> = [
-    "public.kern1.one: A Aacute",
-    "public.kern1.two: Agrave",
-    "public.kern2.V: V W",
-  ]
-  lines: List<Str> = ["public.kern1.one public.kern1.two / public.kern2.V / -80"]
-  with_classes("A Aacute Agrave V W", groups, lines, () => {
+  sample = TestFont {
+    glyphs: "A Aacute Agrave V W",
+    groups: ["public.kern1.one: A Aacute", "public.kern1.two: Agrave", "public.kern2.V: V W"],
+    kerning: ["public.kern1.one public.kern1.two / public.kern2.V / -80"],
+  }
+
+  with_font(sample, () => {
     expect_report("--folder font --regroup", [
       "Pairs read:     2",
       "Entries:        1, including 0 exceptions",
@@ -320,32 +333,37 @@ test "regrouping reports as if I had no classes" with scenarios {
 }
 
 test "an empty class is counted as mine, and another group isn't" with scenarios {
-  with_classes("A V W", ["public.kern1.spare:"], ["A / V W / -80"], () => {
+  sample = TestFont { glyphs: "A V W", groups: ["public.kern1.spare:"], kerning: ["A / V W / -80"] }
+  with_font(sample, () => {
     expect run_command("--folder font --dry-run").stdout.lines()[2..5] == [
       "Left classes:   1, including 1 of yours",
       "Right classes:  1, including 0 of yours",
       "  public.kern2.V is new: V, W",
     ]
 
-    scenarios.write_file("font/groups.plist", encoded(groups_value(["capitals: A V"])))
+    write_plist("groups.plist", groups_value(["capitals: A V"]))
     expect run_command("--folder font --dry-run").stdout.lines()[2..4]
       == ["Left classes:   0", "Right classes:  1"]
   })
 }
 
 test "a glyph that I forgot to kern is one slip, and comes first" with scenarios {
-  groups: List<Str> = [
-    "public.kern1.A: A Aacute Acircumflex Agrave Aring",
-    "public.kern1.T: T",
-    "public.kern2.spare:",
-  ]
-  lines: List<Str> = [
-    "A Aacute Acircumflex Agrave / T / -60",
-    "A Aacute Acircumflex Agrave / V / -80",
-    "Aacute / T / 60",
-    "T / o / -70",
-  ]
-  with_classes("A Aacute Acircumflex Agrave Aring T V o", groups, lines, () => {
+  sample = TestFont {
+    glyphs: "A Aacute Acircumflex Agrave Aring T V o",
+    groups: [
+      "public.kern1.A: A Aacute Acircumflex Agrave Aring",
+      "public.kern1.T: T",
+      "public.kern2.spare:",
+    ],
+    kerning: [
+      "A Aacute Acircumflex Agrave / T / -60",
+      "A Aacute Acircumflex Agrave / V / -80",
+      "Aacute / T / 60",
+      "T / o / -70",
+    ],
+  }
+
+  with_font(sample, () => {
     expect_report("--folder font", [
       "Pairs read:     9",
       "Entries:        6, including 3 exceptions",
@@ -361,9 +379,13 @@ test "a glyph that I forgot to kern is one slip, and comes first" with scenarios
 
 test "unkerned glyphs are listed left before right, and only hide slips on their side"
     with scenarios {
-  groups: List<Str> = ["public.kern2.A: A Aacute Agrave Aring", "public.kern1.V: V W Y Z"]
-  lines: List<Str> = ["V W Y Aring / A Aacute Agrave / -80", "Aring / Agrave / 80"]
-  with_classes("A Aacute Agrave Aring V W Y Z", groups, lines, () => {
+  sample = TestFont {
+    glyphs: "A Aacute Agrave Aring V W Y Z",
+    groups: ["public.kern2.A: A Aacute Agrave Aring", "public.kern1.V: V W Y Z"],
+    kerning: ["V W Y Aring / A Aacute Agrave / -80", "Aring / Agrave / 80"],
+  }
+
+  with_font(sample, () => {
     expect run_command("--folder font --dry-run").stdout.lines().last_items(4) == [
       "Possible slips: 3",
       "  Z isn't kerned on the left, unlike 4 of the 5 in public.kern1.V (forgotten?)",
@@ -373,15 +395,26 @@ test "unkerned glyphs are listed left before right, and only hide slips on their
   })
 }
 
-// Runs the scene after a first run, on a font whose slip has since been mended in mended.plist.
-fn with_earlier_result(scene: fn()) {
-  groups: List<Str> = ["public.kern1.A: A Aacute Agrave"]
-  lines: List<Str> = ["public.kern1.A / V / -80", "Aacute / V / 80"]
-  with_classes("A Aacute Agrave V", groups, lines, () => {
-    scenarios.write_file("font/mended.plist", encoded(kerning_value(["public.kern1.A / V / -80"])))
-    expect_report("--folder font --replace", slipped_findings + [wrote])
-    scene()
-  })
+const font_with_class = TestFont {
+  glyphs: "A Aacute Agrave V",
+  groups: ["public.kern1.A: A Aacute Agrave"],
+  kerning: ["public.kern1.A / V / -80", "Aacute / V / 80"],
+  other_kernings: [
+    ("mended.plist", ["public.kern1.A / V / -80"]),
+    ("other.plist", ["A V / A V / -10"]),
+  ],
+}
+
+// Leaves an earlier result, which has the slip, in font/classes.
+fn run_with_slip() {
+  expect_report("--folder font --replace", slipped_findings + [wrote])
+}
+
+// Three glyphs join its class, so its result's groups aren't those at the top.
+const font_with_newcomers = TestFont {
+  glyphs: "A Aacute Agrave Aring Atilde V",
+  groups: ["public.kern1.A: A Aacute"],
+  kerning: ["public.kern1.A Agrave Aring Atilde / V / -80"],
 }
 
 const slipped_findings: List<Str> = [
@@ -409,9 +442,10 @@ fn all_files() -> Map<Text, List<u8>> { scenarios.main_host().edit_disk(disk => 
 
 test "a mended font's result replaces the earlier one, unless the run is dry or stops"
     with scenarios {
-  with_earlier_result(() => {
+  with_font(font_with_class, () => {
+    run_with_slip()
     faulty = kerning_value(["public.kern1.A / V / -80", "public.kern1.A / Ghost / -20"])
-    scenarios.write_file("font/faulty.plist", encoded(faulty))
+    write_plist("faulty.plist", faulty)
     before = all_files()
     expect_report("{mend} --dry-run", mended_findings)
     expect run_command("--folder font --kerning faulty.plist --replace") == CommandResult {
@@ -455,7 +489,8 @@ test "what isn't an earlier result, or is being read, isn't replaced" with scena
     ),
   )
 
-  with_earlier_result(() => {
+  with_font(font_with_class, () => {
+    run_with_slip()
     scenarios.write_file("font/glyphs/A.glif", "mine")
     scenarios.write_file("font/old/kerning.plist", "mine")
     before = all_files()
@@ -466,7 +501,8 @@ test "what isn't an earlier result, or is being read, isn't replaced" with scena
 }
 
 test "--replace is only suggested for a result that it would replace" with scenarios {
-  with_earlier_result(() => {
+  with_font(font_with_class, () => {
+    run_with_slip()
     before = all_files()
     refused = run_command("--folder font --kerning mended.plist")
     expect refused.exit_code == 2 and refused.stdout == "" and refused.stderr.contains("--replace")
@@ -484,7 +520,8 @@ test "--replace is only suggested for a result that it would replace" with scena
 }
 
 test "a disk that can't swap folders keeps the earlier result" with scenarios {
-  with_earlier_result(() => {
+  with_font(font_with_class, () => {
+    run_with_slip()
     scenarios.main_host().edit_disk(disk => { disk.supports_swaps = false })
     before = all_files()
     expect run_command(mend) == CommandResult {
@@ -499,21 +536,20 @@ test "a disk that can't swap folders keeps the earlier result" with scenarios {
 // Both of the new files differ from the earlier ones, so that a mixture would show.
 const change_both = "--folder font --kerning other.plist --regroup --replace"
 
-fn with_other_kerning(scene: fn()) {
-  with_earlier_result(() => {
-    scenarios.write_file("font/other.plist", encoded(kerning_value(["A V / A V / -10"])))
-    scene()
-  })
-}
-
 test "whatever fails, both files are replaced or neither is" with scenarios {
   set_time_limit(120s)
-  with_other_kerning(() => check_all_or_nothing(change_both))
+  with_font(font_with_class, () => {
+    run_with_slip()
+    check_all_or_nothing(change_both)
+  })
 }
 
 test "two runs that replace at once act as if one ran after the other" with scenarios {
   out = each("classes", "fresh")
-  with_other_kerning(() => check_concurrent("{change_both} --out {out}", "{mend} --out {out}"))
+  with_font(font_with_class, () => {
+    run_with_slip()
+    check_concurrent("{change_both} --out {out}", "{mend} --out {out}")
+  })
 }
 
 // Neither replaces `out` nor suggests it, and names `file` as being in the way.
@@ -529,7 +565,8 @@ fn expect_protected(out: Str, file: Str) {
 }
 
 test "a folder of my own two files isn't replaced, and can still be read" with scenarios {
-  with_earlier_result(() => {
+  with_font(font_with_class, () => {
+    run_with_slip()
     for name in ["groups.plist", "kerning.plist"] {
       scenarios.write_file("font/bold/{name}", all_files()["font/{name}"])
     }
@@ -541,16 +578,18 @@ test "a folder of my own two files isn't replaced, and can still be read" with s
 
 test "a result in which I've changed a number isn't replaced, and can still be read"
     with scenarios {
-  with_earlier_result(() => {
+  with_font(font_with_class, () => {
+    run_with_slip()
     edited = kerning_value(["public.kern1.A / V / -75"])
-    scenarios.write_file("font/classes/kerning.plist", encoded(edited))
+    write_plist("classes/kerning.plist", edited)
     expect_protected("classes", "kerning.plist")
     expect_report("{read_result} --dry-run", mended_findings)
   })
 }
 
 test "a .DS_Store goes with the result" with scenarios {
-  with_earlier_result(() => {
+  with_font(font_with_class, () => {
+    run_with_slip()
     before = all_files()
     scenarios.write_file("font/classes/.DS_Store", "Bud1\n")
     expect run_command("--folder font").stderr.contains("--replace")
@@ -560,11 +599,13 @@ test "a .DS_Store goes with the result" with scenarios {
 }
 
 test "my bold folder and my edit outlast a session of trials" with scenarios {
-  lines: List<Str> = ["public.kern1.A Agrave Aring Atilde / V / -80"]
-  with_classes("A Aacute Agrave Aring Atilde V", ["public.kern1.A: A Aacute"], lines, () => {
+  with_font(font_with_newcomers, () => {
     bold_groups = groups_value(["public.kern1.A: A Aacute Agrave"])
-    scenarios.write_file("font/bold/groups.plist", encoded(bold_groups))
-    write_kerning("bold", ["public.kern1.A / V / -60", "Aacute / V / 60"])
+    write_plist("bold/groups.plist", bold_groups)
+    write_plist("bold/kerning.plist", kerning_value([
+      "public.kern1.A / V / -60",
+      "Aacute / V / 60",
+    ]))
     expect_protected("bold", "groups.plist")
     expect_one_slip("bold", "Aacute V is 60, but 2 of 2 similar pairs are -60 (wrong sign?)")
     expect_gains("--folder font", 4, "Agrave, Aring, Atilde", wrote)
@@ -573,20 +614,19 @@ test "my bold folder and my edit outlast a session of trials" with scenarios {
     expect refused.exit_code == 2 and refused.stdout == "" and refused.stderr.contains("--groups")
 
     scenarios.write_file("font/classes/.DS_Store", "Bud1\n")
-    write_kerning("trials", ["public.kern1.A Aring / V / -70"])
+    write_plist("trials/kerning.plist", kerning_value(["public.kern1.A Aring / V / -70"]))
     expect_gains("--folder font --kerning trials/kerning.plist --replace", 2, "Aring", replaced)
 
-    write_kerning("classes", ["public.kern1.A / V / -70", "Aring / V / -65"])
+    write_plist("classes/kerning.plist", kerning_value([
+      "public.kern1.A / V / -70",
+      "Aring / V / -65",
+    ]))
     expect_protected("classes", "kerning.plist")
     expect_one_slip(
       "classes",
       "Aring V is -65, but 2 of 2 similar pairs are -70 (nudged by accident?)",
     )
   })
-}
-
-fn write_kerning(folder: Str, lines: [Str]) {
-  scenarios.write_file("font/{folder}/kerning.plist", encoded(kerning_value(lines)))
 }
 
 fn expect_one_slip(folder: Str, slip: Str) {
@@ -620,7 +660,8 @@ test "a result isn't replaced once either file has changed in any way" (
   is_groups: Bool,
   change: Edit,
 ) with scenarios {
-  with_other_kerning(() => {
+  with_font(font_with_class, () => {
+    run_with_slip()
     expect run_command("{change_both} --out other").exit_code == 0
     name = if is_groups { "groups.plist" } else { "kerning.plist" }
     partner = if is_groups { "kerning.plist" } else { "groups.plist" }
@@ -647,8 +688,7 @@ test "a result isn't replaced once either file has changed in any way" (
 }
 
 test "a result's kerning isn't read with the groups at the top unless I ask" with scenarios {
-  lines: List<Str> = ["public.kern1.A Agrave Aring Atilde / V / -80"]
-  with_classes("A Aacute Agrave Aring Atilde V", ["public.kern1.A: A Aacute"], lines, () => {
+  with_font(font_with_newcomers, () => {
     expect run_command("--folder font").exit_code == 0
     before = all_files()
     expect run_command("--folder font --kerning classes/kerning.plist --out again")
@@ -682,24 +722,18 @@ WhileReplaced is Plists {
   fn to_xml(self, value: Value) -> Plists.to_xml { :ok(encoded(value)) }
 }
 
+// A scene has one program for all of its runs, and those that set it up need the ordinary fake. So
+// the run that's being tested asks for this one, by a variable that lists its folders.
 fn main_while_replaced() -> u8 {
-  timeline = io.read_text("font/timeline") catch _ { return main_without_python() }
+  timeline = Env.get("TIMELINE") else return main_without_python()
   with Plists = WhileReplaced { folders: timeline.words().map(name => "{name}") } { main() }
 }
 
-// Agrave is -40 in mended.plist, and -80 in kerning.plist. Their results differ in both files.
-fn write_two_kernings() {
-  lines: List<Str> = ["A Aacute Agrave / V W / -80"]
-  scenarios.write_file("font/glyphs.plist", encoded(names("A Aacute Agrave V W")))
-  scenarios.write_file("font/kerning.plist", encoded(kerning_value(lines)))
-  scenarios.write_file("font/mended.plist", encoded(kerning_value(lines + ["Agrave / V W / -40"])))
-}
-
-fn with_two_kernings(scene: fn()) {
-  scenarios.run(main_while_replaced, autostart: false, () => {
-    write_two_kernings()
-    scene()
-  })
+// The results of its two kernings differ in both files, so that a mixture would show.
+const font_with_two_kernings = TestFont {
+  glyphs: "A Aacute Agrave V W",
+  kerning: ["A Aacute Agrave / V W / -80"],
+  other_kernings: [("looser.plist", ["A Aacute / V W / -80", "Agrave / V W / -40"])],
 }
 
 fn write_result(out: Str, kerning: Str) {
@@ -712,9 +746,8 @@ fn result_in(out: Str) -> List<List<u8>?> {
 
 // The run has to come to one of those results again, or else stop because there were several.
 fn check_reading(timeline: [Text]) {
-  scenarios.write_file("font/timeline", timeline.join(" "))
   before = all_files()
-  done = run_command("{read_result} --out again")
+  done = run_command("TIMELINE='{timeline.join(" ")}' {read_result} --out again")
   if done.exit_code == 0 {
     expect timeline.any(out => result_in(out) == result_in("again"))
   } else {
@@ -724,8 +757,8 @@ fn check_reading(timeline: [Text]) {
 }
 
 test "a result that's replaced between its two files loses no kerning" with scenarios {
-  with_two_kernings(() => {
-    write_result("earlier", "mended.plist")
+  with_font(font_with_two_kernings, main_while_replaced, () => {
+    write_result("earlier", "looser.plist")
     write_result("new", "kerning.plist")
     check_reading(["earlier", "new", "new", "new"])
   })
@@ -733,8 +766,8 @@ test "a result that's replaced between its two files loses no kerning" with scen
 
 test "nor does one that's replaced or put back at any moments" with scenarios {
   set_time_limit(120s)
-  with_two_kernings(() => {
-    write_result("first", each("kerning.plist", "mended.plist"))
+  with_font(font_with_two_kernings, main_while_replaced, () => {
+    write_result("first", each("kerning.plist", "looser.plist"))
     var timeline: List<Text> = ["first"], current: Text = "first", swapped_out: Text? = none
     for step in 1..=3 {
       if swapped_out is some(out) and each(false, true) {
@@ -745,7 +778,7 @@ test "nor does one that's replaced or put back at any moments" with scenarios {
       if each(false, true) {
         swapped_out = current
         current = "result{step}"
-        write_result(current, each("kerning.plist", "mended.plist"))
+        write_result(current, each("kerning.plist", "looser.plist"))
       }
 
       timeline.push(current)
@@ -766,8 +799,10 @@ ClosedPipe is Stdout {
   }
 }
 
+// A scene has one program for all of its runs, and the one that sets it up has to print its report.
+// So the run that's being tested asks for a closed pipe, by a variable.
 fn main_with_pager() -> u8 {
-  if not (io.exists("font/pager_has_quit") catch _ { false }) { return main_without_python() }
+  if Env.get("PAGER") != "quit" { return main_without_python() }
   with Stdout = ClosedPipe {} { main_without_python() }
 }
 
@@ -794,15 +829,14 @@ test "whatever I save in --out, at any moment, is there or in a place that's nam
 
   name = each("notes.txt", "groups.plist", "kerning.plist")
   operation = each(1..=many_operations)
-  scenarios.run(main_with_pager, autostart: false, () => {
-    write_two_kernings()
+  pager = if is_report_lost { "quit" } else { "reading" }
+  with_font(font_with_two_kernings, main_with_pager, () => {
     if not is_first { write_result("classes", "kerning.plist") }
-    if is_report_lost { scenarios.write_file("font/pager_has_quit", "") }
     earlier_files = result_in("classes")
     (done, was_saved) = sim.pause_at_file_operation(
       operation,
       1m,
-      () => run_command(mend),
+      () => run_command("PAGER={pager} --folder font --kerning looser.plist --replace"),
       _ => {
         folder = if is_from_shell {
           folder_of_shell(earlier_files) else return false
