@@ -1,13 +1,9 @@
-fn classes_of(names: [Text]) -> Classes {
-  var result = Classes.new()
-  for name in names { _ = result.add(name, names[0]) }
-  result
-}
+import ./helpers { classes_of }
 
 test "the most specific entry wins" {
   looked_up = ClassTable {
-    left: classes_of(["T", "Tbar", "Tcaron"]),
-    right: classes_of(["a", "aacute", "atilde"]),
+    left: classes_of(["T Tbar Tcaron"]),
+    right: classes_of(["a aacute atilde"]),
     entries: Map.of_pairs([
       (Rule { left: :class("T"), right: :class("a") }, :whole(1)),
       (Rule { left: :class("T"), right: :glyph("atilde") }, :whole(2)),
@@ -31,7 +27,7 @@ test "exceptions restore what a proposal changes, including a pair that was neve
   ])
   built = ClassTable.of(
     Kerning { pairs },
-    classes_of(["A", "Aacute", "Aring"]),
+    classes_of(["A Aacute Aring"]),
     Classes.new(),
     Map.of_pairs([(Rule { left: :class("A"), right: :glyph("V") }, :whole(-80))]),
   )

@@ -1,6 +1,7 @@
 import system { FakeDisk }
 
-fn write_result(folder: Path, contents: Str) {
+// Fills the folder with two files that are marked as a run would mark them.
+fn plant_result(folder: Path, contents: Str) {
   io.make_folders(folder)
   id = mark.result_id(contents)
   for name in file_names {
@@ -11,27 +12,27 @@ fn write_result(folder: Path, contents: Str) {
 with Fs, Disk, FileInfo, FileControl = FakeDisk.new()
 
 test "a folder with just the two marked files is an earlier result" {
-  write_result("font/out", "earlier")
+  plant_result("font/out", "earlier")
   io.save("font/kerning.plist", "earlier")
   confirm("font", "out", ["kerning.plist", "./kerning.plist", "groups.plist"])
 }
 
 test "a file or a link isn't an earlier result" {
-  write_result("font/real", "earlier")
+  plant_result("font/real", "earlier")
   io.save("font/file", "mine")
   file_details.make_symlink("real", "font/link")
   expect confirm("font", each("file", "link"), []) fails Refusal.not_a_folder
 }
 
 test "a folder that holds anything more isn't an earlier result" {
-  write_result("font/out", "earlier")
+  plant_result("font/out", "earlier")
   name = each("notes.txt", ".hidden")
   io.save(inside("font/out", name), "mine")
   expect confirm("font", "out", []) fails Refusal.holds_other(name)
 }
 
 test "a .DS_Store that isn't a plain file is mine" {
-  write_result("font/out", "earlier")
+  plant_result("font/out", "earlier")
   if each(true, false) {
     io.make_folders("font/out/.DS_Store")
   } else {
@@ -42,13 +43,13 @@ test "a .DS_Store that isn't a plain file is mine" {
 }
 
 test "a file that can't be read may be mine" {
-  write_result("font/out", "earlier")
+  plant_result("font/out", "earlier")
   file_details.chmod("font/out/kerning.plist", 0)
   expect confirm("font", "out", []) fails Refusal.unreadable("kerning.plist")
 }
 
-test "both names have to be plain files" {
-  write_result("font/out", "earlier")
+test "a folder isn't an earlier result unless both of its names are plain files" {
+  plant_result("font/out", "earlier")
   io.save("font/mine", "mine")
   name = each("groups.plist", "kerning.plist")
   path = inside("font/out", name)
@@ -64,7 +65,7 @@ test "both names have to be plain files" {
 
 test "a file that the run reads is mine, however it's named" {
   Fs.ignores_case = true
-  write_result("font/out", "earlier")
+  plant_result("font/out", "earlier")
   file_details.make_symlink("out/kerning.plist", "font/link.plist")
   file_details.make_symlink("out", "font/alias")
   input = each(
@@ -79,8 +80,8 @@ test "a file that the run reads is mine, however it's named" {
 }
 
 test "an earlier result that I save in during the replacement is kept whole" {
-  write_result("font/out", "earlier")
-  write_result("font/.draft-7", "new")
+  plant_result("font/out", "earlier")
+  plant_result("font/.draft-7", "new")
   name = each("notes.txt", "groups.plist", "kerning.plist")
   expect replace(
     "font",
@@ -94,7 +95,7 @@ test "an earlier result that I save in during the replacement is kept whole" {
 }
 
 test "a file that's open for writing isn't replaced or removed" {
-  write_result("font/.draft-7", "earlier")
+  plant_result("font/.draft-7", "earlier")
   file = io.open_to_write("font/.draft-7/kerning.plist")
   expect confirm("font", ".draft-7", []) fails Refusal.being_written("kerning.plist")
   expect discard("font", ".draft-7") == "font/kept-7"
@@ -103,8 +104,8 @@ test "a file that's open for writing isn't replaced or removed" {
 }
 
 test "another run is kept out for as long as the swap may be undone" {
-  write_result("font/out", "earlier")
-  write_result("font/draft", "new")
+  plant_result("font/out", "earlier")
+  plant_result("font/draft", "new")
   replace("font", "out", "draft", [], () => {
     expect io.lock("font/", wait: 0s) fails io.Error { reason: :busy, .. }
   })

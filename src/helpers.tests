@@ -1,5 +1,5 @@
-// Short ways to write property lists and kerning in tests.
-import ./classes { GivenClasses }
+// Short ways for tests to write property lists, kerning and classes, and to look at a result.
+import ./classes { Classes, GivenClasses }
 import ./groups { Group, classes_in }
 import ./input { Keys }
 import ./kerning { Glyph, Kerning, Pair, Spacing }
@@ -39,6 +39,17 @@ pub fn groups_of(lines: [Str]) -> List<Group> {
   })
 }
 
+// Each class is a list of words, and is named after the first.
+pub fn classes_of(lists: [Str]) -> Classes {
+  var classes = Classes.new()
+  for list in lists {
+    glyphs = list.words().list()
+    for glyph in glyphs { _ = classes.add(glyph, glyphs[0]) }
+  }
+
+  classes
+}
+
 pub fn given_of(lines: [Str]) -> GivenClasses {
   classes_in(groups_of(lines)) catch _ { panic("a test's classes don't overlap") }
 }
@@ -56,6 +67,11 @@ pub fn kerning_value(lines: [Str]) -> Value {
   }
 
   :dict(rows.map((left, cells) => Entry { key: :text(left), value: :dict(cells) }))
+}
+
+// The contents of the two files in font/`out`, among all of a disk's files.
+pub fn result_in(files: Map<Text, List<u8>>, out: Str) -> List<List<u8>?> {
+  ["groups.plist", "kerning.plist"].map(name => files.get("font/{out}/{name}"))
 }
 
 // A made-up font, whose glyphs each follow one of three patterns, apart from some stray pairs.

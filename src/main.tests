@@ -2,7 +2,7 @@
 import sim
 import server/scenarios { CommandResult, check_all_or_nothing, check_concurrent, run_command }
 import ./fake_plists { FakePlists, decoded, encoded }
-import ./helpers { dict, groups_value, kerning_value, names }
+import ./helpers { dict, groups_value, kerning_value, names, result_in }
 import ./plists { Plists, Value }
 
 fn main_without_python() -> u8 {
@@ -736,12 +736,8 @@ const font_with_two_kernings = TestFont {
   other_kernings: [("looser.plist", ["A Aacute / V W / -80", "Agrave / V W / -40"])],
 }
 
-fn write_result(out: Str, kerning: Str) {
+fn run_into(out: Str, kerning: Str) {
   expect run_command("--folder font --kerning {kerning} --out {out}").exit_code == 0
-}
-
-fn result_in(out: Str) -> List<List<u8>?> {
-  ["groups.plist", "kerning.plist"].map(name => scenarios.read_file_bytes("font/{out}/{name}"))
 }
 
 // The run has to come to one of those results again, or else stop because there were several.
@@ -749,7 +745,7 @@ fn check_reading(timeline: [Text]) {
   before = all_files()
   done = run_command("TIMELINE='{timeline.join(" ")}' {read_result} --out again")
   if done.exit_code == 0 {
-    expect timeline.any(out => result_in(out) == result_in("again"))
+    expect timeline.any(out => result_in(all_files(), out) == result_in(all_files(), "again"))
   } else {
     expect done.exit_code == 2 and done.stderr.contains("changed while it was being read")
     expect Set.of(timeline).size > 1 and all_files() == before
@@ -758,16 +754,17 @@ fn check_reading(timeline: [Text]) {
 
 test "a result that's replaced between its two files loses no kerning" with scenarios {
   with_font(font_with_two_kernings, main_while_replaced, () => {
-    write_result("earlier", "looser.plist")
-    write_result("new", "kerning.plist")
+    run_into("earlier", "looser.plist")
+    run_into("new", "kerning.plist")
     check_reading(["earlier", "new", "new", "new"])
   })
 }
 
-test "nor does one that's replaced or put back at any moments" with scenarios {
+test "a result that's replaced or put back at any moments while it's read loses no kerning"
+    with scenarios {
   set_time_limit(120s)
   with_font(font_with_two_kernings, main_while_replaced, () => {
-    write_result("first", each("kerning.plist", "looser.plist"))
+    run_into("first", each("kerning.plist", "looser.plist"))
     var timeline: List<Text> = ["first"], current: Text = "first", swapped_out: Text? = none
     for step in 1..=3 {
       if swapped_out is some(out) and each(false, true) {
@@ -778,7 +775,7 @@ test "nor does one that's replaced or put back at any moments" with scenarios {
       if each(false, true) {
         swapped_out = current
         current = "result{step}"
-        write_result(current, each("kerning.plist", "looser.plist"))
+        run_into(current, each("kerning.plist", "looser.plist"))
       }
 
       timeline.push(current)
@@ -809,7 +806,7 @@ fn main_with_pager() -> u8 {
 // A shell that's inside the earlier result goes wherever that's moved, and has nowhere to save once
 // it's removed.
 fn folder_of_shell(earlier_files: [List<u8>?]) -> Text? {
-  if result_in("classes") == earlier_files { return "font/classes" }
+  if result_in(all_files(), "classes") == earlier_files { return "font/classes" }
   folders = scenarios.main_host().edit_disk(disk => disk.folders.keys())
   folders.first_where(folder => folder.starts_with("font/.draft-"))
 }
@@ -831,8 +828,8 @@ test "whatever I save in --out, at any moment, is there or in a place that's nam
   operation = each(1..=many_operations)
   pager = if is_report_lost { "quit" } else { "reading" }
   with_font(font_with_two_kernings, main_with_pager, () => {
-    if not is_first { write_result("classes", "kerning.plist") }
-    earlier_files = result_in("classes")
+    if not is_first { run_into("classes", "kerning.plist") }
+    earlier_files = result_in(all_files(), "classes")
     (done, was_saved) = sim.pause_at_file_operation(
       operation,
       1m,

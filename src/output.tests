@@ -2,7 +2,7 @@ import file_details
 import system { FakeDisk }
 import ./condense { condense }
 import ./fake_plists { FakePlists, decoded }
-import ./helpers { dict, groups_of, kerning_of, names }
+import ./helpers { dict, groups_of, kerning_of, names, result_in }
 import ./plists { Plists }
 
 with Fs, Disk, FileInfo, FileControl = FakeDisk.new(), Plists = FakePlists {}
@@ -20,10 +20,6 @@ fn replace_sample(can_announce: Bool = true) {
   save("font", "out", condensed, [], :replace([]), _ => {
     if not can_announce { fail LostReport {} }
   })
-}
-
-fn result_in(name: Str) -> List<List<u8>?> {
-  ["groups.plist", "kerning.plist"].map(file => Fs.files.get("font/{name}/{file}"))
 }
 
 test "the classes and their kerning are saved in a new folder" {
@@ -87,50 +83,52 @@ test "a folder that has the draft's name isn't used or removed" {
 
 test "the earlier result stays if a new file reads back differently" {
   save_sample()
-  before = result_in("out")
+  before = result_in(Fs.files, "out")
   read_back_next(names("A"))
   expect replace_sample() fails Garbled { .. }
-  expect result_in("out") == before and io.list_names("font") == ["out"]
+  expect result_in(Fs.files, "out") == before and io.list_names("font") == ["out"]
 }
 
 test "the earlier result is put back if the report is lost" {
   save_sample()
-  before = result_in("out")
+  before = result_in(Fs.files, "out")
   expect replace_sample(can_announce: false) fails LostReport {}
-  expect result_in("out") == before and io.list_names("font") == ["out"]
+  expect result_in(Fs.files, "out") == before and io.list_names("font") == ["out"]
 }
 
 test "a read-only result isn't replaced" {
   save_sample()
-  before = result_in("out")
+  before = result_in(Fs.files, "out")
   file_details.chmod("font/out", 0o555)
   expect replace_sample() fails io.Error { reason: :denied, .. }
-  expect result_in("out") == before and io.list_names("font") == ["out"]
+  expect result_in(Fs.files, "out") == before and io.list_names("font") == ["out"]
 }
 
 // Tries to replace a result on a disk that `break_disk` has made faulty. Returns true if it worked.
 fn check_replacing(can_announce: Bool, break_disk: fn()) -> Bool {
   io.make_folders("font")
   replace_sample()
-  new = result_in("out")
+  new = result_in(Fs.files, "out")
   io.remove_tree("font/out")
   save_sample()
-  before = result_in("out")
+  before = result_in(Fs.files, "out")
 
   break_disk()
   replace_sample(can_announce) catch e {
     match e {
-      earlier.Leftover(:not_put_back(draft, _)) => expect (result_in("out"), result_in(draft))
-          == (before, new)
-        or (result_in("out"), result_in(draft)) == (new, before)
-      earlier.Leftover(:not_removed(_, _)) => expect can_announce and result_in("out") == new
-      else => expect result_in("out") == before
+      earlier.Leftover(:not_put_back(draft, _)) => {
+        found = (result_in(Fs.files, "out"), result_in(Fs.files, draft))
+        expect found == (before, new) or found == (new, before)
+      }
+      earlier.Leftover(:not_removed(_, _)) =>
+        expect can_announce and result_in(Fs.files, "out") == new
+      else => expect result_in(Fs.files, "out") == before
     }
 
     return false
   }
 
-  expect result_in("out") == new and Fs.files.size == 2
+  expect result_in(Fs.files, "out") == new and Fs.files.size == 2
   true
 }
 
@@ -146,7 +144,7 @@ test "whichever call fails, I have the earlier result unless the new one is in p
   }
 }
 
-test "so I do if putting it back fails too" {
+test "I still have the earlier result somewhere if putting it back fails too" {
   (first, second) = (each(0..=30), each(0..3))
   has_worked = check_replacing(true, () => { Fs.failing_changes = [first, second] })
   if first == 30 { expect has_worked }

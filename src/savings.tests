@@ -1,18 +1,7 @@
 import ./class_table { Rule, Term }
 import ./classes { Classes }
-import ./helpers { kerning_of, pair_at }
+import ./helpers { classes_of, kerning_of, pair_at }
 import ./kerning { Pair }
-
-// Each class is a list of words, and is named after the first.
-fn classes_of(lists: [Str]) -> Classes {
-  var classes = Classes.new()
-  for list in lists {
-    glyphs = list.words().list()
-    for glyph in glyphs { _ = classes.add(glyph, glyphs[0]) }
-  }
-
-  classes
-}
 
 fn accepts(
   lines: [Str],
