@@ -27,6 +27,7 @@ pub data FakePlists {}
 
 pub FakePlists is Plists {
   fn read(self, folder: grants.Readable, name: Str) -> Plists.read {
+    if sim.should_fail("read fails") { return :failed(glue.LibraryError { message: "failed" }) }
     contents = folder.read(name) catch e { return :failed(glue.LibraryError { message: "{e}" }) }
     value = decoded(contents) else return :failed(glue.LibraryError { message: "Invalid file" })
     :ok((value, Version { stamp: name }))
