@@ -114,6 +114,11 @@ def check_survives(folder, name, contents, message):
     assert any(place == "classes" or place in message for place in places), (places, message)
 
 
+def kept_folder(folder):
+    [kept] = Path(folder).glob("kept-" + "[0-9a-f]" * 16)
+    return kept
+
+
 def test_note_saved_before_the_report_is_lost():
     first_run_with_long_report("noted")
     before = snapshot("noted/classes")
@@ -124,6 +129,7 @@ def test_note_saved_before_the_report_is_lost():
     assert process.returncode == 3 and "the report is incomplete" in message
     assert snapshot("noted/classes") == before
     check_survives("noted", "notes.txt", b"mine", message)
+    assert message.startswith(f"kernclass: what you saved in noted/classes during this run is in {kept_folder('noted')}\n")
 
 
 def test_edit_that_is_still_being_written():
@@ -145,6 +151,7 @@ def test_edit_from_a_shell_inside_the_earlier_result():
         message = process.communicate()[1]
     assert process.returncode == 3 and "replaced shell/classes, but kept" in message
     check_survives("shell", "kerning.plist", b"mine", message)
+    assert message.endswith(f"the earlier result in {kept_folder('shell')}, since you were saving in it\n")
 
 
 def test_runs_at_once():
