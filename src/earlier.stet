@@ -5,9 +5,8 @@ import file_details
 import io
 import system { unquoted_line }
 import unix { FileInfo }
+import ./layout { Staging, file_names, inside }
 import ./mark
-
-const file_names: List<Text> = ["groups.plist", "kerning.plist"]
 
 // The Mac's Finder leaves this in a folder that it shows. It goes with the result.
 const finder_file = ".DS_Store"
@@ -27,14 +26,12 @@ pub type Refusal =
 // A folder is left beside the result. It may hold the earlier one, or what the designer has saved.
 pub type Leftover =
   | kept(place: Text)
-  | not_put_back(draft: Text, cause: io.Error)
-  | not_removed(draft: Text, cause: io.Error)
-
-pub fn inside(folder: Path, name: Str) -> Path { "{folder}/{name}" }
+  | not_put_back(Staging, cause: io.Error)
+  | not_removed(Staging, cause: io.Error)
 
 // Passes if `name` in `folder` is just what a run leaves, and this run hasn't read from it.
 // `inputs` are the paths inside `folder` that it has read.
-fn confirm(folder: Path, name: Str, inputs: [Text]) {
+fn confirm_replaceable(folder: Path, name: Str, inputs: [Text]) {
   target = inside(folder, name)
   confirm_untouched(target)
 
@@ -97,29 +94,36 @@ fn locate(folder: Path, input: Str) -> Path {
 }
 
 // This is only for advice, so a folder that can't be looked at doesn't count.
-pub fn is_in_the_way(folder: Path, name: Str, inputs: [Text]) -> Bool {
+pub fn is_replaceable(folder: Path, name: Str, inputs: [Text]) -> Bool {
   claim never uses files except [files.read]
 
-  confirm(folder, name, inputs) catch _ { return false }
+  confirm_replaceable(folder, name, inputs) catch _ { return false }
   true
 }
 
-// Puts the folder `draft` in place of the earlier result `name`, and discards that once `announce`
-// has succeeded. After any failure but a Leftover, it's the new result that's discarded.
-pub fn replace<E>(folder: Path, name: Str, draft: Str, inputs: [Text], announce: fn() fails E) {
+// Swaps the new result in `staging` with the earlier result `name`, and discards the earlier one
+// once `announce` has succeeded. After any failure but a Leftover, it's the new one that's
+// discarded.
+pub fn replace<E>(
+  folder: Path,
+  name: Str,
+  staging: Staging,
+  inputs: [Text],
+  announce: fn() fails E,
+) {
   // The folder `name` only ever changes as a whole, and only if it was found to be an earlier
   // result.
   claim never uses files except [files.read, io.lock, io.swap, discard]
   claim before io.swap(from, to, _) {
-    from == inside(folder, draft)
+    from == staging.path_in(folder)
       and to == inside(folder, name)
-      and confirm(folder, name, inputs) returned _
+      and confirm_replaceable(folder, name, inputs) returned _
   }
 
   // The earlier result is only discarded once the new one is in place for good, and then it always
   // is.
   claim before discard(parent, discarded) {
-    (parent == folder and discarded == draft)
+    (parent == folder and discarded == staging)
       and (io.swap never called
         or put_back returned _
         or (io.swap returned true and put_back never called))
@@ -129,35 +133,39 @@ pub fn replace<E>(folder: Path, name: Str, draft: Str, inputs: [Text], announce:
     io.swap returned true and put_back never called and discard returned none
   }
 
-  swap_in(folder, name, draft, inputs, announce) catch failure {
-    if failure is not Leftover(_) { discard_new_result(folder, name, draft) }
+  swap_in(folder, name, staging, inputs, announce) catch failure {
+    if failure is not Leftover(_) { discard_new_result(folder, name, staging) }
     fail failure
   }
 
-  kept = discard(folder, draft) catch e { fail Leftover.not_removed(draft, e) }
+  kept = discard(folder, staging) catch e { fail Leftover.not_removed(staging, e) }
   if kept is some(place) { fail Leftover.kept(place) }
 }
 
-fn swap_in<E>(folder: Path, name: Str, draft: Str, inputs: [Text], announce: fn() fails E) {
+fn swap_in<E>(folder: Path, name: Str, staging: Staging, inputs: [Text], announce: fn() fails E) {
   // Otherwise putting the earlier result back could undo another run's work.
   _lock = io.lock("{folder}/")
-  confirm(folder, name, inputs)
+  confirm_replaceable(folder, name, inputs)
 
   // A read-only folder could be swapped out, but then not emptied.
   target = inside(folder, name)
   if FileInfo.check_access(target, :write) is :failed(reason) { fail io.error(target, reason) }
 
-  draft_path = inside(folder, draft)
-  before = stat(target)
+  staging_path = staging.path_in(folder)
+  earlier_folder = stat(target)
 
   {
-    if not io.swap(draft_path, target) { fail Refusal.cannot_swap }
+    if not io.swap(staging_path, target) { fail Refusal.cannot_swap }
 
-    // The designer may have saved something since the first look.
-    confirm_untouched(draft_path)
+    // The earlier result is in the staging folder now. The designer may have saved something in it
+    // since the first look.
+    confirm_untouched(staging_path)
     announce()
   } catch failure {
-    put_back(before, draft_path, target) catch e { fail Leftover.not_put_back(draft, e) }
+    put_back(earlier_folder, staging_path, target) catch e {
+      fail Leftover.not_put_back(staging, e)
+    }
+
     fail failure
   }
 }
@@ -165,44 +173,45 @@ fn swap_in<E>(folder: Path, name: Str, draft: Str, inputs: [Text], announce: fn(
 fn stat(path: Path) -> io.Stat { io.stat_no_follow(path) else fail io.error(path, :missing) }
 
 // A swap that fails may still have happened, so this looks at which folder is where.
-fn put_back(before: io.Stat, draft: Path, target: Path) {
-  if stat(target).is_same_file(before) { return }
-  if not io.swap(draft, target) { fail io.error(target, :unsupported) }
+fn put_back(earlier_folder: io.Stat, staging_path: Path, target: Path) {
+  if stat(target).is_same_file(earlier_folder) { return }
+  if not io.swap(staging_path, target) { fail io.error(target, :unsupported) }
 }
 
 // The run is already failing for another reason, so this only logs what it leaves.
-fn discard_new_result(folder: Path, name: Str, draft: Str) {
+fn discard_new_result(folder: Path, name: Str, staging: Staging) {
   saved = "what you saved in {inside(folder, name).display()} during this run"
   message = {
-    place = discard(folder, draft) else return
+    place = discard(folder, staging) else return
     "{saved} is in {place}"
   } catch e {
-    "couldn't remove {inside(folder, draft).display()}, which may hold {saved}: {e}"
+    "couldn't remove {staging.path_in(folder).display()}, which may hold {saved}: {e}"
   }
 
   Log.line("kernclass: {unquoted_line(message)}")
 }
 
-// Removes the result that has the draft's name. If the designer has saved anything in it, it gets a
-// name that isn't hidden instead, and this returns its path.
-fn discard(folder: Path, draft: Str) -> Text? {
+// Removes whichever result is in the staging folder. If the designer has saved anything there, the
+// folder is kept instead, and this returns its new path.
+fn discard(folder: Path, staging: Staging) -> Text? {
   // Apart from the Finder's, no file is lost unless its mark shows that it's as a run wrote it.
   claim never uses files except [files.read, io.rename_new, io.remove, io.remove_folder_if_empty]
   claim before io.remove(removed, _) {
-    removed == inside(inside(folder, draft), finder_file) or result_id_of(file: removed) returned _
+    removed == inside(staging.path_in(folder), finder_file)
+      or result_id_of(file: removed) returned _
   }
 
   // It only moves the folder itself, and the two files in it, which it may move back.
   claim before io.rename_new(from, _, _) {
-    from == inside(folder, draft)
-      or any name in file_names { from == inside(inside(folder, draft), name) }
+    from == staging.path_in(folder)
+      or any name in file_names { from == inside(staging.path_in(folder), name) }
       or io.rename_new(to: from) returned _
   }
 
-  path = inside(folder, draft)
+  path = staging.path_in(folder)
   if remove_if_untouched(path) { return none }
 
-  kept = inside(folder, "kept{draft.trim_prefix(".draft")}")
+  kept = inside(folder, staging.kept_name())
 
   // If a sync failed, there'd be no telling which name to report.
   io.rename_new(path, kept, durable: false)

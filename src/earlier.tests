@@ -9,26 +9,28 @@ fn plant_result(folder: Path, contents: Str) {
   }
 }
 
+const staging = Staging { id: "7" }
+
 with Fs, Disk, FileInfo, FileControl = FakeDisk.new()
 
 test "a folder with just the two marked files is an earlier result" {
   plant_result("font/out", "earlier")
   io.save("font/kerning.plist", "earlier")
-  confirm("font", "out", ["kerning.plist", "./kerning.plist", "groups.plist"])
+  confirm_replaceable("font", "out", ["kerning.plist", "./kerning.plist", "groups.plist"])
 }
 
 test "a file or a link isn't an earlier result" {
   plant_result("font/real", "earlier")
   io.save("font/file", "mine")
   file_details.make_symlink("real", "font/link")
-  expect confirm("font", each("file", "link"), []) fails Refusal.not_a_folder
+  expect confirm_replaceable("font", each("file", "link"), []) fails Refusal.not_a_folder
 }
 
 test "a folder that holds anything more isn't an earlier result" {
   plant_result("font/out", "earlier")
   name = each("notes.txt", ".hidden")
   io.save(inside("font/out", name), "mine")
-  expect confirm("font", "out", []) fails Refusal.holds_other(name)
+  expect confirm_replaceable("font", "out", []) fails Refusal.holds_other(name)
 }
 
 test "a .DS_Store that isn't a plain file is mine" {
@@ -39,13 +41,13 @@ test "a .DS_Store that isn't a plain file is mine" {
     file_details.make_symlink("groups.plist", "font/out/.DS_Store")
   }
 
-  expect confirm("font", "out", []) fails Refusal.holds_other(".DS_Store")
+  expect confirm_replaceable("font", "out", []) fails Refusal.holds_other(".DS_Store")
 }
 
 test "a file that can't be read may be mine" {
   plant_result("font/out", "earlier")
   file_details.chmod("font/out/kerning.plist", 0)
-  expect confirm("font", "out", []) fails Refusal.unreadable("kerning.plist")
+  expect confirm_replaceable("font", "out", []) fails Refusal.unreadable("kerning.plist")
 }
 
 test "a folder isn't an earlier result unless both of its names are plain files" {
@@ -60,7 +62,7 @@ test "a folder isn't an earlier result unless both of its names are plain files"
     else => {}
   }
 
-  expect confirm("font", "out", []) fails Refusal.lacks(name)
+  expect confirm_replaceable("font", "out", []) fails Refusal.lacks(name)
 }
 
 test "a file that the run reads is mine, however it's named" {
@@ -76,7 +78,9 @@ test "a file that the run reads is mine, however it's named" {
     "alias/groups.plist",
   )
 
-  expect confirm("font", "out", ["glyphs.plist", input]) fails Refusal.holds_input(input)
+  expect confirm_replaceable("font", "out", ["glyphs.plist", input]) fails Refusal.holds_input(
+    input
+  )
 }
 
 test "an earlier result that I save in during the replacement is kept whole" {
@@ -86,7 +90,7 @@ test "an earlier result that I save in during the replacement is kept whole" {
   expect replace(
     "font",
     "out",
-    ".draft-7",
+    staging,
     [],
     () => io.save("font/.draft-7/{name}", "mine"),
   ) fails Leftover.kept("font/kept-7")
@@ -97,16 +101,16 @@ test "an earlier result that I save in during the replacement is kept whole" {
 test "a file that's open for writing isn't replaced or removed" {
   plant_result("font/.draft-7", "earlier")
   file = io.open_to_write("font/.draft-7/kerning.plist")
-  expect confirm("font", ".draft-7", []) fails Refusal.being_written("kerning.plist")
-  expect discard("font", ".draft-7") == "font/kept-7"
+  expect confirm_replaceable("font", ".draft-7", []) fails Refusal.being_written("kerning.plist")
+  expect discard("font", staging) == "font/kept-7"
   file.add("mine")
   expect io.read("font/kept-7/kerning.plist").ends_with("mine")
 }
 
 test "another run is kept out for as long as the swap may be undone" {
   plant_result("font/out", "earlier")
-  plant_result("font/draft", "new")
-  replace("font", "out", "draft", [], () => {
+  plant_result("font/.draft-7", "new")
+  replace("font", "out", staging, [], () => {
     expect io.lock("font/", wait: 0s) fails io.Error { reason: :busy, .. }
   })
 }

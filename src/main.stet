@@ -14,6 +14,7 @@ import ./font
 import ./groups { Group, account_for_all, are_all_among, are_listed_as, classes_in }
 import ./input
 import ./kerning { Kerning, Pair }
+import ./layout { groups_plist, kerning_plist }
 import ./output
 import ./plists
 import ./report
@@ -145,14 +146,14 @@ claim never uses files except [
   plists.Plists.version,
   grants.Readable.exists,
   subfolder.own_groups,
-  earlier.is_in_the_way,
+  earlier.is_replaceable,
   output.save,
 ]
 
 // Condenses the kerning in FOLDER into classes and exceptions, keeping every pair's spacing.
 data Options {
   folder: cli.File,  // the only folder that is read or written
-  kerning: InnerPath = "kerning.plist",  // the kerning pairs, inside FOLDER
+  kerning: InnerPath = kerning_plist,  // the kerning pairs, inside FOLDER
   glyphs: InnerPath = "glyphs.plist",  // the glyph list, inside FOLDER
   groups: InnerPath?,  // the groups, inside FOLDER (default: groups.plist, if there is one)
   out: FolderName = "classes",  // the folder for the result, inside FOLDER
@@ -169,7 +170,7 @@ Options is cli.Cli {
   out as "--out NAME"
 }
 
-fn Options.groups_name(self) -> Str { @groups else "groups.plist" }
+fn Options.groups_name(self) -> Str { @groups else groups_plist }
 
 fn Options.inputs(self) -> List<Text> { [@kerning, @glyphs, @groups_name()] }
 
@@ -296,12 +297,12 @@ fn run(options: Options) {
   destination = "{options.folder.text().trim_suffix("/")}/{options.out}"
   if_taken: output.IfTaken = if options.replace { :replace(options.inputs()) } else { :refuse }
   output.save(folder, options.out, condensed, groups, if_taken, outcome => {
-    last_line = "{outcome.verb} groups.plist and kerning.plist in {destination}"
+    last_line = "{outcome.verb} {report.both_files} in {destination}"
     print_report(findings + [last_line], is_replacing: outcome is :replaced)
   }) catch e {
     fail match e {
       io.Error { reason: :exists, .. } => {
-        is_result = earlier.is_in_the_way(folder, options.out, options.inputs())
+        is_result = earlier.is_replaceable(folder, options.out, options.inputs())
         advice = if is_result { "pass --replace, remove it" } else { "remove it" }
         failure(:cannot_start, "{destination} already exists: {advice}, or choose another --out")
       }

@@ -5,9 +5,10 @@ import file_details
 import grants
 import io
 import ./class_table { ClassTable }
-import ./earlier { inside }
+import ./earlier
 import ./export { equal_files, equal_groups, files_of, has_every_group, stands_for }
 import ./groups { Group }
+import ./layout { Staging, groups_plist, inside, kerning_plist }
 import ./mark
 import ./plists { Plists, Value }
 
@@ -60,7 +61,7 @@ pub fn save<E>(
   // classes, and the other groups.
   claim before io.rename_new(from, _, _) {
     place returned false or any fill_draft(_, filled, written, copied) returned _ {
-      from == inside(folder, filled) and identical(written, condensed) and copied == old_groups
+      from == filled.path_in(folder) and identical(written, condensed) and copied == old_groups
     }
   }
 
@@ -76,28 +77,28 @@ pub fn save<E>(
   // A draft that has been swapped may hold the designer's files, so it's never removed unseen.
   claim before io.remove_tree(_, _) { io.swap never called }
 
-  draft = ".draft-{Random.below(1 << 62).hex(16)}"
-  draft_path = inside(folder, draft)
+  staging = Staging.random()
+  draft_path = staging.path_in(folder)
   file_details.make_folder(draft_path, mode: 0o777)
 
   is_placed = {
-    fill_draft(folder, draft, condensed, old_groups)
-    place(folder, name, draft, if_taken)
+    fill_draft(folder, staging, condensed, old_groups)
+    place(folder, name, staging, if_taken)
   } catch failure {
     io.remove_tree(draft_path) catch e { Log.line("a draft was left behind: {e}") }
     fail failure
   }
 
   if not is_placed and if_taken is :replace(inputs) {
-    earlier.replace(folder, name, draft, inputs, () => announce(:replaced))
+    earlier.replace(folder, name, staging, inputs, () => announce(:replaced))
   } else {
     announce(:created)
   }
 }
 
 // Returns false if the name is taken, and what has it is to be replaced.
-fn place(folder: Path, name: Str, draft: Str, if_taken: IfTaken) -> Bool {
-  io.rename_new(inside(folder, draft), inside(folder, name)) catch e {
+fn place(folder: Path, name: Str, staging: Staging, if_taken: IfTaken) -> Bool {
+  io.rename_new(staging.path_in(folder), inside(folder, name)) catch e {
     if e.reason is :exists and if_taken is :replace(_) { return false }
     fail e
   }
@@ -105,13 +106,13 @@ fn place(folder: Path, name: Str, draft: Str, if_taken: IfTaken) -> Bool {
   true
 }
 
-fn fill_draft(folder: Path, draft: Str, condensed: ClassTable, old_groups: [Group]) {
+fn fill_draft(folder: Path, staging: Staging, condensed: ClassTable, old_groups: [Group]) {
   // This is about what plistlib finds in the files, and not about what it was sent.
   claim if succeeds {
     any Plists.read(_, groups_name) returned :ok((groups, _)) {
       any Plists.read(_, kerning_name) returned :ok((kerning, _)) {
-        groups_name == "{draft}/groups.plist"
-          and kerning_name == "{draft}/kerning.plist"
+        groups_name == "{staging.name()}/groups.plist"
+          and kerning_name == "{staging.name()}/kerning.plist"
           and stands_for(groups, kerning, condensed)
           and has_every_group(groups, condensed, old_groups)
       }
@@ -119,24 +120,24 @@ fn fill_draft(folder: Path, draft: Str, condensed: ClassTable, old_groups: [Grou
   }
 
   files = files_of(condensed, old_groups)
-  groups_xml = plists.to_xml("groups.plist", files.groups)
-  kerning_xml = plists.to_xml("kerning.plist", files.kerning)
+  groups_xml = plists.to_xml(groups_plist, files.groups)
+  kerning_xml = plists.to_xml(kerning_plist, files.kerning)
   id = mark.result_id(kerning_xml)
-  write_marked(folder, draft, "groups.plist", groups_xml, id)
-  write_marked(folder, draft, "kerning.plist", kerning_xml, id)
+  write_marked(folder, staging, groups_plist, groups_xml, id)
+  write_marked(folder, staging, kerning_plist, kerning_xml, id)
 
-  groups = read_back(folder, draft, "groups.plist", files.groups)
-  kerning = read_back(folder, draft, "kerning.plist", files.kerning)
+  groups = read_back(folder, staging, groups_plist, files.groups)
+  kerning = read_back(folder, staging, kerning_plist, files.kerning)
   proof equal_files(files, groups, kerning, condensed)
   proof equal_groups(groups, files.groups, condensed, old_groups)
 }
 
-fn write_marked(folder: Path, draft: Str, name: Str, xml: [u8], id: Str) {
-  io.save_new("{folder}/{draft}/{name}", mark.marked(name, xml, id))
+fn write_marked(folder: Path, staging: Staging, name: Str, xml: [u8], id: Str) {
+  io.save_new(inside(staging.path_in(folder), name), mark.marked(name, xml, id))
 }
 
-fn read_back(folder: Path, draft: Str, name: Str, value: Value) -> Value {
-  found = plists.read(grants.readable(folder), "{draft}/{name}")
+fn read_back(folder: Path, staging: Staging, name: Str, value: Value) -> Value {
+  found = plists.read(grants.readable(folder), "{staging.name()}/{name}")
   if found != value { fail Garbled { name } }
   found
 }

@@ -116,8 +116,8 @@ fn check_replacing(can_announce: Bool, break_disk: fn()) -> Bool {
   break_disk()
   replace_sample(can_announce) catch e {
     match e {
-      earlier.Leftover(:not_put_back(draft, _)) => {
-        found = (result_in(Fs.files, "out"), result_in(Fs.files, draft))
+      earlier.Leftover(:not_put_back(staging, _)) => {
+        found = (result_in(Fs.files, "out"), result_in(Fs.files, staging.name()))
         expect found == (before, new) or found == (new, before)
       }
       earlier.Leftover(:not_removed(_, _)) =>

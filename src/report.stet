@@ -6,7 +6,10 @@ import ./earlier { Leftover, Refusal }
 import ./font { MissingMembers, MissingNames }
 import ./groups { Overlaps }
 import ./kerning { is_class_key, left_prefix, right_prefix }
+import ./layout { groups_plist, kerning_plist }
 import ./slips { Cause, Findings, Unkerned }
+
+pub const both_files = "{groups_plist} and {kerning_plist}"
 
 pub fn summary(entries_read: Int, condensed: ClassTable, given: GivenClasses) -> List<Text> {
   exception_count = condensed.entries.count((rule, _) => {
@@ -93,12 +96,11 @@ pub fn refusal_reason(refusal: Refusal) -> Text {
   match refusal {
     :not_a_folder => "it's a file or a link, and not an earlier result"
     :holds_other(name) => "it holds {name}, which isn't part of an earlier result"
-    :lacks(name) =>
-      "it has no plain file named {name}, and a result has both groups.plist and kerning.plist"
+    :lacks(name) => "it has no plain file named {name}, and a result has both {both_files}"
     :changed(name) => "{name} has been changed, or wasn't written by this version of kernclass"
     :unreadable(name) => "{name} can't be read, so it may be yours"
     :being_written(name) => "another program has {name} open for writing"
-    :mismatched => "its groups.plist and kerning.plist come from different results"
+    :mismatched => "its {both_files} come from different results"
     :holds_input(name) => "it holds {name}, which this run reads"
     :cannot_follow(name) => "{name} may be in it, by a link that goes outside the font's folder"
     :cannot_swap => "this disk can't swap two folders in one step"
@@ -109,9 +111,8 @@ pub fn leftover_line(leftover: Leftover, destination: Str) -> Text {
   match leftover {
     :kept(place) =>
       "replaced {destination}, but kept the earlier result in {place}, since you were saving in it"
-    :not_put_back(draft, cause) => "couldn't write {destination}, and the earlier result "
-      + "or what you've just saved may be in {draft} beside it: {cause}"
-    :not_removed(draft, cause) =>
-      "replaced {destination}, but couldn't remove the earlier result from {draft}: {cause}"
+    :not_put_back(staging, cause) => "couldn't write {destination}, and the earlier result "
+      + "or what you've just saved may be in {staging.name()} beside it: {cause}"
+    :not_removed(staging, cause) => "replaced {destination}, but couldn't remove the earlier result from {staging.name()}: {cause}"
   }
 }

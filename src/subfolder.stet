@@ -3,6 +3,7 @@ must only panic explicitly
 
 import file_details
 import io
+import ./layout { groups_plist, inside }
 
 // If the file `kerning` is in a subfolder that has a groups.plist of its own, returns that file's
 // path. A link counts both where it is and where it leads.
@@ -15,7 +16,7 @@ pub fn own_groups(folder: Path, kerning: Str) -> Text? {
 
 fn groups_beside(folder: Path, file: Str) -> Text? {
   (parent, some(_)) = file.cut_last('/') else return none
-  name = "{parent}/groups.plist"
+  name = "{parent}/{groups_plist}"
   subfolder = file_details.resolve_inside(folder, parent, :follow) catch e {
     match e.reason {
       // `is_folder` means that it's the font's folder itself.
@@ -26,9 +27,9 @@ fn groups_beside(folder: Path, file: Str) -> Text? {
     }
   }
 
-  if not io.exists("{subfolder}/groups.plist") { return none }
+  if not io.exists(inside(subfolder, groups_plist)) { return none }
   is_shared =
-    without_links(folder, name) is some(real) and without_links(folder, "groups.plist") == real
+    without_links(folder, name) is some(real) and without_links(folder, groups_plist) == real
   if is_shared { none } else { name }
 }
 
