@@ -201,12 +201,7 @@ fn discard(folder: Path, staging: Staging) -> Text? {
       or result_id_of(file: removed) returned _
   }
 
-  // It only moves the folder itself, and the two files in it, which it may move back.
-  claim before io.rename_new(from, _, _) {
-    from == staging.path_in(folder)
-      or any name in file_names { from == inside(staging.path_in(folder), name) }
-      or io.rename_new(to: from) returned _
-  }
+  claim before io.rename_new(from, to, _) { is_step_in_discarding(folder, staging, from, to) }
 
   path = staging.path_in(folder)
   if remove_if_untouched(path) { return none }
@@ -216,6 +211,22 @@ fn discard(folder: Path, staging: Staging) -> Text? {
   // If a sync failed, there'd be no telling which name to report.
   io.rename_new(path, kept, durable: false)
   kept.display()
+}
+
+// These are all the renames that discarding a result needs: the folder is kept, or one of its two
+// files is moved aside or back.
+pub spec fn is_step_in_discarding(folder: Path, staging: Staging, from: Path, to: Path) -> Bool {
+  hidden = inside(folder, ".draft-{staging.id}")
+
+  (from == hidden and to == inside(folder, "kept-{staging.id}"))
+    or is_aside_or_back(hidden, "groups.plist", from, to)
+    or is_aside_or_back(hidden, "kerning.plist", from, to)
+}
+
+spec fn is_aside_or_back(folder: Path, name: Str, from: Path, to: Path) -> Bool {
+  (file, aside) = (inside(folder, name), inside(folder, "previous-{name}"))
+
+  (from == file and to == aside) or (from == aside and to == file)
 }
 
 fn remove_if_untouched(path: Path) -> Bool {

@@ -35,7 +35,7 @@ pub fn save<E>(
   announce: fn(Outcome) fails E,
 ) {
   // Only `earlier.replace` changes what was there before. The first three of these calls fail if
-  // their name is taken, and all else that's moved or removed is a folder that this call created.
+  // their name is taken.
   claim never uses files except [
     file_details.make_folder,
     io.save_new,
@@ -45,10 +45,22 @@ pub fn save<E>(
     earlier.replace,
   ]
 
-  // Once `place` has returned false, it's `earlier.replace` whose claims say what's renamed.
-  claim if if_taken is :refuse { earlier.replace never called and not place returned false }
-  claim before io.rename_new(from, _, _) {
-    place returned false or file_details.make_folder(path: from) returned _
+  claim if if_taken is :refuse { earlier.replace never called }
+
+  // Nothing is renamed until the draft's files have been found to have the table's spacing and
+  // classes, and the other groups. Then the draft, which this call created, may get its name. After
+  // a replacement has been tried, the only renames are those that discard a result from its folder.
+  claim before io.rename_new(from, to, _) {
+    any fill_draft(_, filled, written, copied) returned _ {
+      file_details.make_folder(path: filled.path_in(folder)) returned _
+        and identical(written, condensed)
+        and copied == old_groups
+        and if earlier.swap_in called {
+          if_taken is :replace(_) and earlier.is_step_in_discarding(folder, filled, from, to)
+        } else {
+          from == filled.path_in(folder) and to == inside(folder, name)
+        }
+    }
   }
 
   claim before io.remove_tree(removed, _) { file_details.make_folder(path: removed) returned _ }
@@ -57,15 +69,7 @@ pub fn save<E>(
     io.rename_new(to: inside(folder, name)) returned _ or earlier.replace(folder, name) returned _
   }
 
-  // The draft gets its name only once its files have been found to have the table's spacing and
-  // classes, and the other groups.
-  claim before io.rename_new(from, _, _) {
-    place returned false or any fill_draft(_, filled, written, copied) returned _ {
-      from == filled.path_in(folder) and identical(written, condensed) and copied == old_groups
-    }
-  }
-
-  // So does a draft that replaces an earlier result.
+  // A draft that replaces an earlier result has passed that same check.
   claim before earlier.replace(parent, replaced, from, inputs) {
     (parent == folder and replaced == name)
       and (if_taken is :replace(protected) and inputs == protected)
@@ -81,29 +85,27 @@ pub fn save<E>(
   draft_path = staging.path_in(folder)
   file_details.make_folder(draft_path, mode: 0o777)
 
-  is_placed = {
-    fill_draft(folder, staging, condensed, old_groups)
-    place(folder, name, staging, if_taken)
-  } catch failure {
-    io.remove_tree(draft_path) catch e { Log.line("a draft was left behind: {e}") }
+  fill_draft(folder, staging, condensed, old_groups) catch failure {
+    remove_draft(draft_path)
     fail failure
   }
 
-  if not is_placed and if_taken is :replace(inputs) {
-    earlier.replace(folder, name, staging, inputs, () => announce(:replaced))
-  } else {
-    announce(:created)
-  }
-}
+  io.rename_new(draft_path, inside(folder, name)) catch e {
+    if e.reason is :exists and if_taken is :replace(inputs) {
+      earlier.replace(folder, name, staging, inputs, () => announce(:replaced))
+      return
+    }
 
-// Returns false if the name is taken, and what has it is to be replaced.
-fn place(folder: Path, name: Str, staging: Staging, if_taken: IfTaken) -> Bool {
-  io.rename_new(staging.path_in(folder), inside(folder, name)) catch e {
-    if e.reason is :exists and if_taken is :replace(_) { return false }
+    remove_draft(draft_path)
     fail e
   }
 
-  true
+  announce(:created)
+}
+
+// The run is already failing for another reason, so this only logs what it leaves.
+fn remove_draft(path: Path) {
+  io.remove_tree(path) catch e { Log.line("a draft was left behind: {e}") }
 }
 
 fn fill_draft(folder: Path, staging: Staging, condensed: ClassTable, old_groups: [Group]) {
