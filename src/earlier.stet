@@ -3,9 +3,9 @@ must only panic explicitly
 
 import file_details
 import io
-import system { unquoted_line }
 import unix { FileInfo }
 import ./layout { Staging, file_names, inside }
+import ./leftover { Leftover, Warning }
 import ./mark
 
 // The Mac's Finder leaves this in a folder that it shows. It goes with the result.
@@ -22,12 +22,6 @@ pub type Refusal =
   | holds_input(name: Text)
   | cannot_follow(name: Text)
   | cannot_swap
-
-// A folder is left beside the result. It may hold the earlier one, or what the designer has saved.
-pub type Leftover =
-  | kept(place: Text)
-  | not_put_back(Staging, cause: io.Error)
-  | not_removed(Staging, cause: io.Error)
 
 // Passes if `name` in `folder` is just what a run leaves, and this run hasn't read from it.
 // `inputs` are the paths inside `folder` that it has read.
@@ -109,6 +103,7 @@ pub fn replace<E>(
   name: Str,
   staging: Staging,
   inputs: [Text],
+  warn: fn(Warning),
   announce: fn() fails E,
 ) {
   // The folder `name` only ever changes as a whole, and only if it was found to be an earlier
@@ -134,7 +129,7 @@ pub fn replace<E>(
   }
 
   swap_in(folder, name, staging, inputs, announce) catch failure {
-    if failure is not Leftover(_) { discard_new_result(folder, name, staging) }
+    if failure is not Leftover(_) { discard_new_result(folder, name, staging, warn) }
     fail failure
   }
 
@@ -178,17 +173,15 @@ fn put_back(earlier_folder: io.Stat, staging_path: Path, target: Path) {
   if not io.swap(staging_path, target) { fail io.error(target, :unsupported) }
 }
 
-// The run is already failing for another reason, so this only logs what it leaves.
-fn discard_new_result(folder: Path, name: Str, staging: Staging) {
-  saved = "what you saved in {inside(folder, name).display()} during this run"
-  message = {
-    place = discard(folder, staging) else return
-    "{saved} is in {place}"
-  } catch e {
-    "couldn't remove {staging.path_in(folder).display()}, which may hold {saved}: {e}"
+// The run is already failing for another reason, so this only warns of what it leaves.
+fn discard_new_result(folder: Path, name: Str, staging: Staging, warn: fn(Warning)) {
+  out = inside(folder, name).display()
+  kept = discard(folder, staging) catch e {
+    warn(:not_discarded(out, staging.path_in(folder).display(), e))
+    return
   }
 
-  Log.line("kernclass: {unquoted_line(message)}")
+  if kept is some(place) { warn(:saved_work_kept(out, place)) }
 }
 
 // Removes whichever result is in the staging folder. If the designer has saved anything there, the

@@ -92,6 +92,7 @@ test "an earlier result that I save in during the replacement is kept whole" {
     "out",
     staging,
     [],
+    _ => {},
     () => io.save("font/.draft-7/{name}", "mine"),
   ) fails Leftover.kept("font/kept-7")
   expect io.read_text("font/kept-7/{name}") == "mine"
@@ -110,7 +111,14 @@ test "a file that's open for writing isn't replaced or removed" {
 test "another run is kept out for as long as the swap may be undone" {
   plant_result("font/out", "earlier")
   plant_result("font/.draft-7", "new")
-  replace("font", "out", staging, [], () => {
-    expect io.lock("font/", wait: 0s) fails io.Error { reason: :busy, .. }
-  })
+  replace(
+    "font",
+    "out",
+    staging,
+    [],
+    _ => {},
+    () => {
+      expect io.lock("font/", wait: 0s) fails io.Error { reason: :busy, .. }
+    },
+  )
 }

@@ -5,7 +5,7 @@
 import cli
 import grants
 import io
-import system
+import ./class_table { ClassTable }
 import ./classes { GivenClasses }
 import ./condense { condense }
 import ./earlier
@@ -15,6 +15,8 @@ import ./groups { Group, account_for_all, are_all_among, are_listed_as, classes_
 import ./input
 import ./kerning { Kerning, Pair }
 import ./layout { groups_plist, kerning_plist }
+import ./leftover { Leftover }
+import ./messages
 import ./output
 import ./plists
 import ./report
@@ -182,50 +184,29 @@ type FolderName = Text
   where not it.is_empty() and not it.has('/') and it != "." and it != "..",
     "must be a name, and not a path"
 
-table Trouble  | exit_code: u8 {
-  faulty_input | 1
-  cannot_start | 2
-  lost_output  | 3
-}
-
-type Failure { trouble: Trouble, messages: List<Text> }
-
-fn failure(trouble: Trouble, message: Str) -> Failure { Failure { trouble, messages: [message] } }
-
-fn faults_in(file: Str, problems: [Text]) -> Failure {
-  Failure { trouble: :faulty_input, messages: problems.map(problem => "{file}: {problem}") }
-}
-
-fn unreadable(error: plists.FileError) -> Failure {
-  failure(:cannot_start, "{error.name}: {error.message}")
-}
-
 fn read_plist(sandbox: grants.Readable, name: Str) -> (plists.Value, plists.Version) {
-  plists.read_with_version(sandbox, name) catch e { fail unreadable(e) }
+  plists.read_with_version(sandbox, name) catch e { fail messages.unreadable(e) }
 }
 
 fn confirm_version(sandbox: grants.Readable, name: Str, version: plists.Version) {
-  plists.confirm_version(sandbox, name, version) catch e { fail unreadable(e) }
+  plists.confirm_version(sandbox, name, version) catch e { fail messages.unreadable(e) }
 }
 
 fn confirm_choice_of_groups(options: Options) {
   if options.groups is not none { return }
 
   found = subfolder.own_groups(options.folder.path(), options.kerning) catch e {
-    fail failure(:cannot_start, "{e}")
+    fail messages.cannot_look_for_groups("{e}")
   }
 
-  if found is some(groups) {
-    advice = "choose its groups with --groups"
-    fail failure(:cannot_start, "{options.kerning} may go with {groups}: {advice}")
-  }
+  if found is some(groups) { fail messages.unchosen_groups(options.kerning, groups) }
 }
 
 // A font needn't have a groups.plist, but a file that --groups names has to be there.
 fn read_groups(sandbox: grants.Readable, options: Options) -> (plists.Value, plists.Version?) {
   name = options.groups_name()
   is_expected = options.groups is not none
-    or (sandbox.exists(name) catch e { fail failure(:cannot_start, "{e}") })
+    or (sandbox.exists(name) catch e { fail messages.cannot_look_for_groups("{e}") })
   if not is_expected { return (:dict([]), none) }
 
   (groups, version) = read_plist(sandbox, name)
@@ -241,14 +222,16 @@ data Font {
 
 fn read_font(sandbox: grants.Readable, options: Options) -> Font {
   (glyph_list, _) = read_plist(sandbox, options.glyphs)
-  glyphs = input.glyph_list(glyph_list) catch e { fail faults_in(options.glyphs, e.problems) }
+  glyphs = input.glyph_list(glyph_list) catch e {
+    fail messages.faults_in(options.glyphs, e.problems)
+  }
 
   (group_list, groups_version) = read_groups(sandbox, options)
   groups_name = options.groups_name()
-  groups = input.group_list(group_list) catch e { fail faults_in(groups_name, e.problems) }
-  classes = classes_in(groups) catch e { fail faults_in(groups_name, report.overlap_lines(e)) }
+  groups = input.group_list(group_list) catch e { fail messages.faults_in(groups_name, e.problems) }
+  classes = classes_in(groups) catch e { fail messages.overlapping_classes(groups_name, e) }
   font.confirm_members(groups, glyphs) catch missing {
-    fail faults_in(groups_name, report.missing_member_lines(missing))
+    fail messages.missing_members(groups_name, missing)
   }
 
   (kerning_list, kerning_version) = read_plist(sandbox, options.kerning)
@@ -259,11 +242,11 @@ fn read_font(sandbox: grants.Readable, options: Options) -> Font {
   confirm_version(sandbox, options.kerning, kerning_version)
 
   file = input.kerning_file(kerning_list) catch input.Invalid(e) {
-    fail faults_in(options.kerning, e.problems)
+    fail messages.faults_in(options.kerning, e.problems)
   }
 
   font.confirm_names(file, glyphs, groups) catch missing {
-    fail faults_in(options.kerning, report.missing_lines(missing))
+    fail messages.missing_names(options.kerning, missing)
   }
 
   proof font.nothing_is_missing(glyph_list, glyphs, group_list, groups, file)
@@ -291,31 +274,30 @@ fn run(options: Options) {
 
   if options.dry_run {
     print_report(findings)
-    return
+  } else {
+    save_and_report(options, condensed, groups, findings)
   }
+}
 
+fn save_and_report(options: Options, condensed: ClassTable, groups: [Group], findings: [Text]) {
+  folder = options.folder.path()
   destination = "{options.folder.text().trim_suffix("/")}/{options.out}"
   if_taken: output.IfTaken = if options.replace { :replace(options.inputs()) } else { :refuse }
-  output.save(folder, options.out, condensed, groups, if_taken, outcome => {
-    last_line = "{outcome.verb} {report.both_files} in {destination}"
+  output.save(folder, options.out, condensed, groups, if_taken, messages.warn, outcome => {
+    last_line = report.last_line(outcome, destination)
     print_report(findings + [last_line], is_replacing: outcome is :replaced)
   }) catch e {
     fail match e {
       io.Error { reason: :exists, .. } => {
-        is_result = earlier.is_replaceable(folder, options.out, options.inputs())
-        advice = if is_result { "pass --replace, remove it" } else { "remove it" }
-        failure(:cannot_start, "{destination} already exists: {advice}, or choose another --out")
+        is_replaceable = earlier.is_replaceable(folder, options.out, options.inputs())
+        messages.name_taken(destination, is_replaceable)
       }
-      io.Error(error) => failure(:lost_output, "couldn't write {destination}: {error}")
-      plists.FileError(error) =>
-        failure(:lost_output, "couldn't write {destination}: {error.message}")
-      output.Garbled(_) =>
-        failure(:lost_output, "couldn't write {destination}: it didn't read back the same")
-      earlier.Refusal(reason) =>
-        failure(:cannot_start, "won't replace {destination}: {report.refusal_reason(reason)}")
-      earlier.Leftover(leftover) =>
-        failure(:lost_output, report.leftover_line(leftover, destination))
-      Failure(lost_report) => lost_report
+      io.Error(error) => messages.cannot_write(destination, "{error}")
+      plists.FileError(error) => messages.cannot_write(destination, error.message)
+      output.Garbled(_) => messages.garbled(destination)
+      earlier.Refusal(reason) => messages.will_not_replace(destination, reason)
+      Leftover(leftover) => messages.folder_left(destination, leftover)
+      messages.Failure(lost_report) => lost_report
     }
   }
 }
@@ -328,16 +310,12 @@ fn print_report(lines: [Text], is_replacing: Bool = false) {
   {
     if is_replacing { io.write_stdout(text) } else { io.with_stdout(add => add(text)) }
   } catch e {
-    fail failure(:lost_output, "the report is incomplete: {e}")
+    fail messages.lost_report(e)
   }
 }
 
 fn main() -> u8 {
   options = cli.read<Options>("kernclass") catch e { return cli.report(e) }
-  run(options) catch e {
-    for message in e.messages { Log.line("kernclass: {system.unquoted_line(message)}") }
-    return e.trouble.exit_code
-  }
-
+  run(options) catch failure { return failure.print() }
   0
 }

@@ -9,6 +9,7 @@ import ./earlier
 import ./export { equal_files, equal_groups, files_of, has_every_group, stands_for }
 import ./groups { Group }
 import ./layout { Staging, groups_plist, inside, kerning_plist }
+import ./leftover { Warning }
 import ./mark
 import ./plists { Plists, Value }
 
@@ -18,10 +19,7 @@ pub data Garbled { name: Text }
 // `inputs` are the files that the run has read, which mustn't be replaced.
 pub type IfTaken = refuse | replace(inputs: List<Text>)
 
-pub table Outcome | verb: Str {
-  created         | "Wrote"
-  replaced        | "Replaced"
-}
+pub type Outcome = created | replaced
 
 // Makes the folder `name` inside `folder`. One file is no use without the other, so both are
 // written in a draft folder, which is renamed when they're ready. If `announce` then fails, an
@@ -32,6 +30,7 @@ pub fn save<E>(
   condensed: ClassTable,
   old_groups: [Group],
   if_taken: IfTaken,
+  warn: fn(Warning),
   announce: fn(Outcome) fails E,
 ) {
   // Only `earlier.replace` changes what was there before. The first three of these calls fail if
@@ -86,26 +85,26 @@ pub fn save<E>(
   file_details.make_folder(draft_path, mode: 0o777)
 
   fill_draft(folder, staging, condensed, old_groups) catch failure {
-    remove_draft(draft_path)
+    remove_draft(draft_path, warn)
     fail failure
   }
 
   io.rename_new(draft_path, inside(folder, name)) catch e {
     if e.reason is :exists and if_taken is :replace(inputs) {
-      earlier.replace(folder, name, staging, inputs, () => announce(:replaced))
+      earlier.replace(folder, name, staging, inputs, warn, () => announce(:replaced))
       return
     }
 
-    remove_draft(draft_path)
+    remove_draft(draft_path, warn)
     fail e
   }
 
   announce(:created)
 }
 
-// The run is already failing for another reason, so this only logs what it leaves.
-fn remove_draft(path: Path) {
-  io.remove_tree(path) catch e { Log.line("a draft was left behind: {e}") }
+// The run is already failing for another reason, so this only warns of what it leaves.
+fn remove_draft(path: Path, warn: fn(Warning)) {
+  io.remove_tree(path) catch e { warn(:draft_not_removed(e)) }
 }
 
 fn fill_draft(folder: Path, staging: Staging, condensed: ClassTable, old_groups: [Group]) {

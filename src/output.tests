@@ -3,6 +3,7 @@ import system { FakeDisk }
 import ./condense { condense }
 import ./fake_plists { FakePlists, decoded }
 import ./helpers { dict, groups_of, kerning_of, names, result_in }
+import ./leftover { Leftover }
 import ./plists { Plists }
 
 with Fs, Disk, FileInfo, FileControl = FakeDisk.new(), Plists = FakePlists {}
@@ -10,16 +11,24 @@ with Fs, Disk, FileInfo, FileControl = FakeDisk.new(), Plists = FakePlists {}
 fn save_sample() {
   io.make_folders("font")
   condensed = condense(kerning_of(["A Aacute / V W / -80", "T / o / -60"]))
-  save("font", "out", condensed, [], :refuse, _ => {})
+  save("font", "out", condensed, [], :refuse, _ => {}, _ => {})
 }
 
 data LostReport {}
 
 fn replace_sample(can_announce: Bool = true) {
   condensed = condense(kerning_of(["A / V / -10"]))
-  save("font", "out", condensed, [], :replace([]), _ => {
-    if not can_announce { fail LostReport {} }
-  })
+  save(
+    "font",
+    "out",
+    condensed,
+    [],
+    :replace([]),
+    _ => {},
+    _ => {
+      if not can_announce { fail LostReport {} }
+    },
+  )
 }
 
 test "the classes and their kerning are saved in a new folder" {
@@ -36,7 +45,15 @@ test "the classes and their kerning are saved in a new folder" {
 test "groups that aren't classes are copied unchanged, and old classes aren't" {
   io.make_folders("font")
   old_groups = groups_of(["public.kern1.old: A T", "round: o A o", "empty:", "public.kern1: T"])
-  save("font", "out", condense(kerning_of(["A Aacute / V / -80"])), old_groups, :refuse, _ => {})
+  save(
+    "font",
+    "out",
+    condense(kerning_of(["A Aacute / V / -80"])),
+    old_groups,
+    :refuse,
+    _ => {},
+    _ => {},
+  )
   expect decoded(io.read("font/out/groups.plist")) == dict([
     ("empty", names("")),
     ("public.kern1", names("T")),
@@ -116,12 +133,11 @@ fn check_replacing(can_announce: Bool, break_disk: fn()) -> Bool {
   break_disk()
   replace_sample(can_announce) catch e {
     match e {
-      earlier.Leftover(:not_put_back(staging, _)) => {
+      Leftover(:not_put_back(staging, _)) => {
         found = (result_in(Fs.files, "out"), result_in(Fs.files, staging.name()))
         expect found == (before, new) or found == (new, before)
       }
-      earlier.Leftover(:not_removed(_, _)) =>
-        expect can_announce and result_in(Fs.files, "out") == new
+      Leftover(:not_removed(_, _)) => expect can_announce and result_in(Fs.files, "out") == new
       else => expect result_in(Fs.files, "out") == before
     }
 

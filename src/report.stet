@@ -1,12 +1,10 @@
-// Words what the command found.
+// Words the report of what the command found, which goes to standard output.
 import printf
 import ./class_table { ClassTable, Term }
 import ./classes { Classes, GivenClasses }
-import ./earlier { Leftover, Refusal }
-import ./font { MissingMembers, MissingNames }
-import ./groups { Overlaps }
-import ./kerning { is_class_key, left_prefix, right_prefix }
+import ./kerning { left_prefix, right_prefix }
 import ./layout { groups_plist, kerning_plist }
+import ./output { Outcome }
 import ./slips { Cause, Findings, Unkerned }
 
 pub const both_files = "{groups_plist} and {kerning_plist}"
@@ -75,44 +73,11 @@ fn unkerned_line(slip: Unkerned, side: Str, prefix: Str) -> Text {
   "  {slip.glyph} isn't kerned on the {side}, unlike {evidence} ({Cause.forgotten.hint})"
 }
 
-pub fn missing_lines(missing: MissingNames) -> List<Text> {
-  missing.entry_counts.map((name, count) => {
-    list = if is_class_key(name) { "the groups" } else { "the glyph list" }
-    "{name} isn't in {list} ({count.with_noun("pair", "pairs")})"
-  })
-}
-
-pub fn missing_member_lines(missing: MissingMembers) -> List<Text> {
-  missing.listed_in.map((glyph, groups) => {
-    "{glyph} isn't in the glyph list (listed in {groups.keys().join(", ")})"
-  })
-}
-
-pub fn overlap_lines(overlaps: Overlaps) -> List<Text> {
-  overlaps.found.map(overlap => "{overlap.glyph} is in both {overlap.first} and {overlap.second}")
-}
-
-pub fn refusal_reason(refusal: Refusal) -> Text {
-  match refusal {
-    :not_a_folder => "it's a file or a link, and not an earlier result"
-    :holds_other(name) => "it holds {name}, which isn't part of an earlier result"
-    :lacks(name) => "it has no plain file named {name}, and a result has both {both_files}"
-    :changed(name) => "{name} has been changed, or wasn't written by this version of kernclass"
-    :unreadable(name) => "{name} can't be read, so it may be yours"
-    :being_written(name) => "another program has {name} open for writing"
-    :mismatched => "its {both_files} come from different results"
-    :holds_input(name) => "it holds {name}, which this run reads"
-    :cannot_follow(name) => "{name} may be in it, by a link that goes outside the font's folder"
-    :cannot_swap => "this disk can't swap two folders in one step"
+pub fn last_line(outcome: Outcome, destination: Str) -> Text {
+  verb = match outcome {
+    :created => "Wrote"
+    :replaced => "Replaced"
   }
-}
 
-pub fn leftover_line(leftover: Leftover, destination: Str) -> Text {
-  match leftover {
-    :kept(place) =>
-      "replaced {destination}, but kept the earlier result in {place}, since you were saving in it"
-    :not_put_back(staging, cause) => "couldn't write {destination}, and the earlier result "
-      + "or what you've just saved may be in {staging.name()} beside it: {cause}"
-    :not_removed(staging, cause) => "replaced {destination}, but couldn't remove the earlier result from {staging.name()}: {cause}"
-  }
+  "{verb} {both_files} in {destination}"
 }
