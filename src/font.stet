@@ -1,119 +1,91 @@
-// Confirms that the kerning and the groups name only what the font has.
-must only panic explicitly
-
-import ./groups { Group, are_listed_as }
-import ./input { KerningFile }
-import ./kerning { Glyph, is_class_key }
-import ./plists { Value }
+// Reads the designer's three files, and checks that they're valid and belong together. The claims
+// about that are in main.stet.
+import grants
+import ./classes { GivenClasses }
+import ./flatten { flatten }
+import ./groups { Group, classes_in }
+import ./input
+import ./kerning { Kerning, Pair }
+import ./messages
+import ./missing
+import ./options { Options }
+import ./plists
+import ./subfolder
 import ./ufo
 
-// Fails unless every name in the kerning file is a glyph in the list or a class in the groups.
-pub fn confirm_names(file: KerningFile, glyphs: Set<Glyph>, groups: [Group]) {
-  claim succeeds == every name: Text { is_defined(name, glyphs, groups) or not file.names(name) }
-  claim if fails MissingNames(reported) {
-    every name: Text {
-      reported.entry_counts.has(name) == (file.names(name) and not is_defined(name, glyphs, groups))
-    }
-  }
-
-  missing = missing_names(file, defined_names(glyphs, groups))
-  if not missing.is_empty() { fail MissingNames { entry_counts: missing } }
+pub data Font {
+  groups: List<Group>,
+  classes: GivenClasses,
+  kerning: Kerning,
+  entry_count: Int,  // in the kerning file, where a class's entry counts as one
 }
 
-// Each missing glyph or class, with the number of entries that name it.
-pub data MissingNames { entry_counts: Map<Text, Int> }
+pub fn read(options: Options) -> Font {
+  confirm_choice_of_groups(options)
+  sandbox = grants.readable(options.folder.path())
 
-spec fn is_defined(name: Str, glyphs: Set<Glyph>, groups: [Group]) -> Bool {
-  if is_class_key(name) {
-    any group in groups { group.name == name }
-  } else {
-    glyphs.has(name)
+  (glyph_list, _) = read_plist(sandbox, options.glyphs)
+  glyphs = input.glyph_list(glyph_list) catch e {
+    fail messages.faults_in(options.glyphs, e.problems)
   }
+
+  (group_list, groups_version) = read_groups(sandbox, options)
+  groups_name = options.groups_name()
+  groups = input.group_list(group_list) catch e { fail messages.faults_in(groups_name, e.problems) }
+  classes = classes_in(groups) catch e { fail messages.overlapping_classes(groups_name, e) }
+  missing.confirm_members(groups, glyphs) catch e { fail messages.missing_members(groups_name, e) }
+
+  (kerning_list, kerning_version) = read_plist(sandbox, options.kerning)
+
+  // Another run may have replaced the folder between the two files. Then one of them is gone by
+  // now: the earlier one, or the new one if the replacement was undone.
+  if groups_version is some(version) { confirm_version(sandbox, groups_name, version) }
+  confirm_version(sandbox, options.kerning, kerning_version)
+
+  file = input.kerning_file(kerning_list) catch input.Invalid(e) {
+    fail messages.faults_in(options.kerning, e.problems)
+  }
+
+  missing.confirm_names(file, glyphs, groups) catch e {
+    fail messages.missing_names(options.kerning, e)
+  }
+
+  proof missing.nothing_is_missing(glyph_list, glyphs, group_list, groups, file)
+  kerning = flatten(file, classes)
+
+  // main.stet's claim on spacing needs this step.
+  prove every pair: Pair {
+    kerning.spacing(pair) == ufo.spacing(group_list, kerning_list, pair)
+  }
+
+  Font { groups, classes, kerning, entry_count: file.entries.size }
 }
 
-fn defined_names(glyphs: Set<Glyph>, groups: [Group]) -> Set<Text> {
-  claim every name: Text { result.has(name) == is_defined(name, glyphs, groups) }
-
-  var defined = Set<Text>()
-  for glyph in glyphs { defined.add(glyph) }
-  for group in groups {
-    if is_class_key(group.name) { defined.add(group.name) }
-  }
-
-  defined
+fn read_plist(sandbox: grants.Readable, name: Str) -> (plists.Value, plists.Version) {
+  plists.read_with_version(sandbox, name) catch e { fail messages.unreadable(e) }
 }
 
-fn missing_names(file: KerningFile, defined: Set<Text>) -> Map<Text, Int> {
-  claim every name: Text {
-    result.has(name) == (file.names(name) and not defined.has(name))
-  }
-
-  var entry_counts = Map<Text, Int>()
-  for left in file.lefts {
-    if not defined.has(left) { entry_counts[left] = 0 }
-  }
-
-  for keys, _ in file.entries {
-    if not defined.has(keys.left) { entry_counts.increment(keys.left) }
-    if not defined.has(keys.right) and keys.right != keys.left {
-      entry_counts.increment(keys.right)
-    }
-  }
-
-  entry_counts
+fn confirm_version(sandbox: grants.Readable, name: Str, version: plists.Version) {
+  plists.confirm_version(sandbox, name, version) catch e { fail messages.unreadable(e) }
 }
 
-// Fails unless every glyph that a group lists is in the glyph list.
-pub fn confirm_members(groups: [Group], glyphs: Set<Glyph>) {
-  claim succeeds == every group in groups {
-    every glyph in group.glyphs { glyphs.has(glyph) }
+fn confirm_choice_of_groups(options: Options) {
+  if options.groups is not none { return }
+
+  found = subfolder.own_groups(options.folder.path(), options.kerning) catch e {
+    fail messages.cannot_look_for_groups("{e}")
   }
 
-  claim if fails MissingMembers(reported) {
-    every glyph: Glyph {
-      reported.listed_in.has(glyph)
-        == (not glyphs.has(glyph) and any group in groups { group.glyphs.has(glyph) })
-    }
-  }
-
-  var listed_in = Map<Glyph, Set<Text>>()
-  for group in groups {
-    spec before = listed_in
-    for item, glyph in group.glyphs {
-      invariant every name: Glyph {
-        listed_in.has(name)
-          == (before.has(name) or (not glyphs.has(name) and group.glyphs[..item].has(name)))
-      }
-
-      if not glyphs.has(glyph) { listed_in.get_or_insert(glyph, Set()).add(group.name) }
-    }
-  }
-
-  if not listed_in.is_empty() { fail MissingMembers { listed_in } }
+  if found is some(groups) { fail messages.unchosen_groups(options.kerning, groups) }
 }
 
-// Each missing glyph, with the names of the groups that list it.
-pub data MissingMembers { listed_in: Map<Glyph, Set<Text>> }
+// A font needn't have a groups.plist, but a file that --groups names has to be there.
+fn read_groups(sandbox: grants.Readable, options: Options) -> (plists.Value, plists.Version?) {
+  name = options.groups_name()
+  is_expected = options.groups is not none
+    or (sandbox.exists(name) catch e { fail messages.cannot_look_for_groups("{e}") })
+  if not is_expected { return (:dict([]), none) }
 
-// What passing both checks says about the files that the glyphs, groups and kerning came from.
-pub proof fn nothing_is_missing(
-  glyph_list: Value,
-  glyphs: Set<Glyph>,
-  group_list: Value,
-  groups: [Group],
-  file: KerningFile,
-) {
-  require every name: Glyph { glyphs.has(name) == ufo.has_glyph(glyph_list, name) }
-  require are_listed_as(groups, ufo.entries(group_list))
-  require every group in groups {
-    every glyph in group.glyphs { glyphs.has(glyph) }
-  }
-
-  require every name: Text { is_defined(name, glyphs, groups) or not file.names(name) }
-  claim ufo.has_every_member(glyph_list, group_list)
-  claim every kerning: Value {
-    if every name: Text { file.names(name) == ufo.names(ufo.entries(kerning), name) } {
-      ufo.has_every_name(glyph_list, group_list, kerning)
-    }
-  }
+  (groups, version) = read_plist(sandbox, name)
+  (groups, version)
 }

@@ -2,6 +2,7 @@
 //    [--replace] [--regroup] [--dry-run]
 //
 // Condenses a font's kerning pairs into classes and exceptions, and points out likely slips.
+// This file has the claims about a whole run, which have to be beside main, and then its steps.
 import cli
 import grants
 import io
@@ -9,14 +10,13 @@ import ./class_table { ClassTable }
 import ./classes { GivenClasses }
 import ./condense { condense }
 import ./earlier
-import ./flatten { flatten }
-import ./font
-import ./groups { Group, account_for_all, are_all_among, are_listed_as, classes_in }
+import ./font { Font }
+import ./groups { Group, account_for_all, are_all_among, are_listed_as }
 import ./input
-import ./kerning { Kerning, Pair }
-import ./layout { groups_plist, kerning_plist }
+import ./kerning { Pair }
 import ./leftover { Leftover }
 import ./messages
+import ./options { Options }
 import ./output
 import ./plists
 import ./report
@@ -152,121 +152,11 @@ claim never uses files except [
   output.save,
 ]
 
-// Condenses the kerning in FOLDER into classes and exceptions, keeping every pair's spacing.
-data Options {
-  folder: cli.File,  // the only folder that is read or written
-  kerning: InnerPath = kerning_plist,  // the kerning pairs, inside FOLDER
-  glyphs: InnerPath = "glyphs.plist",  // the glyph list, inside FOLDER
-  groups: InnerPath?,  // the groups, inside FOLDER (default: groups.plist, if there is one)
-  out: FolderName = "classes",  // the folder for the result, inside FOLDER
-  replace: Bool,  // replace the earlier result in --out, if there is one
-  regroup: Bool,  // use the font's classes only to learn the spacing
-  dry_run: Bool,  // report, but write nothing
-}
-
-Options is cli.Cli {
-  folder as "--folder FOLDER",
-  kerning as "--kerning FILE",
-  glyphs as "--glyphs FILE",
-  groups as "--groups FILE",
-  out as "--out NAME"
-}
-
-fn Options.groups_name(self) -> Str { @groups else groups_plist }
-
-fn Options.inputs(self) -> List<Text> { [@kerning, @glyphs, @groups_name()] }
-
-type InnerPath = Text
-  where not it.is_empty() and not it.starts_with("/") and not it.split('/').has(".."),
-    "must be a path inside FOLDER"
-
-type FolderName = Text
-  where not it.is_empty() and not it.has('/') and it != "." and it != "..",
-    "must be a name, and not a path"
-
-fn read_plist(sandbox: grants.Readable, name: Str) -> (plists.Value, plists.Version) {
-  plists.read_with_version(sandbox, name) catch e { fail messages.unreadable(e) }
-}
-
-fn confirm_version(sandbox: grants.Readable, name: Str, version: plists.Version) {
-  plists.confirm_version(sandbox, name, version) catch e { fail messages.unreadable(e) }
-}
-
-fn confirm_choice_of_groups(options: Options) {
-  if options.groups is not none { return }
-
-  found = subfolder.own_groups(options.folder.path(), options.kerning) catch e {
-    fail messages.cannot_look_for_groups("{e}")
-  }
-
-  if found is some(groups) { fail messages.unchosen_groups(options.kerning, groups) }
-}
-
-// A font needn't have a groups.plist, but a file that --groups names has to be there.
-fn read_groups(sandbox: grants.Readable, options: Options) -> (plists.Value, plists.Version?) {
-  name = options.groups_name()
-  is_expected = options.groups is not none
-    or (sandbox.exists(name) catch e { fail messages.cannot_look_for_groups("{e}") })
-  if not is_expected { return (:dict([]), none) }
-
-  (groups, version) = read_plist(sandbox, name)
-  (groups, version)
-}
-
-data Font {
-  groups: List<Group>,
-  classes: GivenClasses,
-  kerning: Kerning,
-  entry_count: Int,  // in the kerning file, where a class's entry counts as one
-}
-
-fn read_font(sandbox: grants.Readable, options: Options) -> Font {
-  (glyph_list, _) = read_plist(sandbox, options.glyphs)
-  glyphs = input.glyph_list(glyph_list) catch e {
-    fail messages.faults_in(options.glyphs, e.problems)
-  }
-
-  (group_list, groups_version) = read_groups(sandbox, options)
-  groups_name = options.groups_name()
-  groups = input.group_list(group_list) catch e { fail messages.faults_in(groups_name, e.problems) }
-  classes = classes_in(groups) catch e { fail messages.overlapping_classes(groups_name, e) }
-  font.confirm_members(groups, glyphs) catch missing {
-    fail messages.missing_members(groups_name, missing)
-  }
-
-  (kerning_list, kerning_version) = read_plist(sandbox, options.kerning)
-
-  // Another run may have replaced the folder between the two files. Then one of them is gone by
-  // now: the earlier one, or the new one if the replacement was undone.
-  if groups_version is some(version) { confirm_version(sandbox, groups_name, version) }
-  confirm_version(sandbox, options.kerning, kerning_version)
-
-  file = input.kerning_file(kerning_list) catch input.Invalid(e) {
-    fail messages.faults_in(options.kerning, e.problems)
-  }
-
-  font.confirm_names(file, glyphs, groups) catch missing {
-    fail messages.missing_names(options.kerning, missing)
-  }
-
-  proof font.nothing_is_missing(glyph_list, glyphs, group_list, groups, file)
-  kerning = flatten(file, classes)
-
-  // The claim on spacing, above, needs this step.
-  prove every pair: Pair {
-    kerning.spacing(pair) == ufo.spacing(group_list, kerning_list, pair)
-  }
-
-  Font { groups, classes, kerning, entry_count: file.entries.size }
-}
-
 fn run(options: Options) {
   claim if options.dry_run { output.save never called }
   claim if succeeds and not options.dry_run { output.save returned _ }
 
-  confirm_choice_of_groups(options)
-  folder = options.folder.path()
-  Font { groups, classes, kerning, entry_count } = read_font(grants.readable(folder), options)
+  Font { groups, classes, kerning, entry_count } = font.read(options)
   given = if options.regroup { GivenClasses {} } else { classes }
   condensed = condense(kerning, given)
   findings = report.summary(entry_count, condensed, given)

@@ -3,10 +3,10 @@
 import io
 import system
 import ./earlier { Refusal }
-import ./font { MissingMembers, MissingNames }
 import ./groups { Overlaps }
 import ./kerning { is_class_key }
 import ./leftover { Leftover, Warning }
+import ./missing { MissingMembers, MissingNames }
 import ./plists { FileError }
 import ./report { both_files }
 
