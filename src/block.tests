@@ -1,9 +1,7 @@
-import random
-
 type Amount = Int where 0 <= it <= 2
 type Extent = Int where 1 <= it <= 3
 
-fn with_block<T: Owned>(matrix: [List<Int>], use_block: fn(Block) -> T) -> T {
+pub fn with_block<T: Owned>(matrix: [List<Int>], use_block: fn(Block) -> T) -> T {
   var cells = List<Cell>()
   for row, line in matrix {
     for column, units in line {
@@ -16,7 +14,7 @@ fn with_block<T: Owned>(matrix: [List<Int>], use_block: fn(Block) -> T) -> T {
   use_block(Block { rows, columns, cells })
 }
 
-fn plan_of(matrix: [List<Int>]) -> Plan { with_block(matrix, block => block.plan()) }
+pub fn plan_of(matrix: [List<Int>]) -> Plan { with_block(matrix, block => block.plan()) }
 
 test "a forgotten pair costs one exception" {
   expect plan_of([[-80, -80], [-80, 0]])
@@ -66,20 +64,4 @@ test "no plan is shorter than the chosen one" (
   rows = List.filled_by(height, row => List<Int>.filled_by(width, at => amounts[row * 3 + at]))
   columns = List.filled_by(width, column => rows.map(row => row[column]))
   expect plan_of(rows).length == min(fewest_by_rows(rows), fewest_by_rows(columns))
-}
-
-test "a row saves what planning the block again without it shows" (seed: u64) {
-  var rng = random.new(seed)
-  for height in 2..=7 {
-    for width in 1..=6 {
-      variety = 2 + rng.below(3)
-      matrix = List.filled_by(height, _ => List<Int>.filled_by(width, _ => rng.below(variety)))
-      savings = with_block(matrix, block => block.savings())
-      for row, line in matrix {
-        apart = plan_of([line]).length + plan_of(matrix[..row] + matrix[row + 1..]).length
-        expect (savings.kerned_rows.get(row) else savings.blank_row)
-          == apart - plan_of(matrix).length
-      }
-    }
-  }
 }

@@ -2,6 +2,7 @@
 import ./block { Block, Cell, spacings }
 import ./classes { ClassName, Classes, GivenClasses }
 import ./kerning { Glyph, Kerning, Pair, Spacing, unkerned }
+import ./row_worth { RowWorth }
 
 // The kerning as seen from one side of the pairs, with that side's glyphs as the rows. Glyphs are
 // numbered in order of name, so the order of the designer's files makes no difference.
@@ -172,9 +173,9 @@ fn Side.saving_nothing(self, newcomers: [Size], glyphs: [Size], others: Groups) 
   // all.
   var if_blank = 0, extra = Map<Size, Int>.of(glyphs, glyph => (glyph, 0))
   @each_block(glyphs, others, block => {
-    savings = block.savings()
-    if_blank += savings.blank_row
-    for glyph, saving in savings.kerned_rows { extra[glyph] += saving - savings.blank_row }
+    worth = RowWorth.of(block)
+    if_blank += worth.blank_row
+    for glyph, saved in worth.kerned_rows { extra[glyph] += saved - worth.blank_row }
   })
 
   Set.of(newcomers.filter(glyph => if_blank + extra[glyph] <= 0))

@@ -16,6 +16,20 @@ pub fn Tally.count(self, spacing: Spacing) -> Int { @counts.get(spacing) else 0 
 
 pub fn Tally.commonest(self) -> Spacing { most_voted(@counts) }
 
+pub fn Tally.highest_count(self) -> Int {
+  var highest = 0
+  for _, count in @counts { highest = max(highest, count) }
+  highest
+}
+
+// Visits every spacing that ties for commonest.
+pub fn Tally.each_commonest(self, visit: fn(Spacing)) {
+  highest = @highest_count()
+  for spacing, count in @counts {
+    if count == highest { visit(spacing) }
+  }
+}
+
 // A tie goes to the last, and so never to the unkerned pairs that a tally starts with.
 pub fn most_voted(votes: Map<Spacing, Int>) -> Spacing {
   require not votes.is_empty()
