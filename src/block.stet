@@ -1,5 +1,5 @@
-// A block is all the pairs between one group of left glyphs and one group of right glyphs. No entry
-// reaches two blocks, so a table's length is the sum of its blocks' lengths. This chooses the
+// A block is all the pairs between one cluster of left glyphs and one cluster of right glyphs. No
+// entry reaches two blocks, so a table's length is the sum of its blocks' lengths. This chooses the
 // entries for one.
 import ./cost { Cost, Tallies }
 import ./kerning { Spacing, unkerned }

@@ -170,7 +170,7 @@ fn ClassTable.correct(edit self, pair: Pair, kerning: Kerning) {
 }
 
 fn glyphs_of(classes: Classes, term: Term) -> List<Glyph> {
-  claim every glyph: Glyph { result.has(glyph) == stands_for(classes, term, glyph) }
+  claim every glyph: Glyph { result.has(glyph) == term_covers(classes, term, glyph) }
 
   match term {
     :glyph(glyph) => [glyph]
@@ -178,7 +178,7 @@ fn glyphs_of(classes: Classes, term: Term) -> List<Glyph> {
   }
 }
 
-spec fn stands_for(classes: Classes, term: Term, glyph: Glyph) -> Bool {
+spec fn term_covers(classes: Classes, term: Term, glyph: Glyph) -> Bool {
   match term {
     :glyph(named) => named == glyph
     :class(class) => classes.class_of.get(glyph) == class
@@ -186,7 +186,7 @@ spec fn stands_for(classes: Classes, term: Term, glyph: Glyph) -> Bool {
 }
 
 spec fn ClassTable.reaches(self, rule: Rule, pair: Pair) -> Bool {
-  stands_for(@left, rule.left, pair.left) and stands_for(@right, rule.right, pair.right)
+  term_covers(@left, rule.left, pair.left) and term_covers(@right, rule.right, pair.right)
 }
 
 spec fn ClassTable.has_classes_of(self, other: ClassTable) -> Bool {

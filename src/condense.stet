@@ -3,7 +3,7 @@
 import ./block { Block }
 import ./class_table { ClassTable, Rule, class_or_glyph }
 import ./classes { ClassName, Classes, GivenClasses }
-import ./grid { Grid, Grouping, Groups, Side }
+import ./grid { Grid, Clustering, Clusters, Side }
 import ./kerning { Kerning, Pair, Spacing, unkerned }
 import ./likeness
 import ./savings { every_new_class_shortens }
@@ -16,10 +16,10 @@ pub fn condense(kerning: Kerning, given: GivenClasses = GivenClasses {}) -> Clas
   claim every_new_class_shortens(kerning, result, given)
 
   grid = Grid.of(kerning, given)
-  grouping = best_grouping(grid)
-  left = classes_of(grid.left, grouping.left, given.left)
-  right = classes_of(grid.right, grouping.right, given.right)
-  entries = planned_entries(grid, grouping, left, right)
+  clustering = best_clustering(grid)
+  left = named_classes(grid.left, clustering.left, given.left)
+  right = named_classes(grid.right, clustering.right, given.right)
+  entries = planned_entries(grid, clustering, left, right)
   condensed = ClassTable.of(kerning, left, right, entries)
 
   if not every_new_class_shortens(kerning, condensed, given) {
@@ -29,19 +29,19 @@ pub fn condense(kerning: Kerning, given: GivenClasses = GivenClasses {}) -> Clas
   condensed
 }
 
-// Good groups on one side show the other side's likenesses more clearly, so this starts from the
-// identical glyphs, and regroups each side in turn for as long as the table gets shorter.
-fn best_grouping(grid: Grid) -> Grouping {
-  var best = Grouping {
-    left: likeness.group_identical(grid.left, grid.right),
-    right: likeness.group_identical(grid.right, grid.left),
+// Good clusters on one side show the other side's likenesses more clearly, so this starts from the
+// identical glyphs, and reclusters each side in turn for as long as the table gets shorter.
+fn best_clustering(grid: Grid) -> Clustering {
+  var best = Clustering {
+    left: likeness.cluster_identical(grid.left, grid.right),
+    right: likeness.cluster_identical(grid.right, grid.left),
   }
 
   grid.prune(edit best)
   var shortest = grid.length(best)
   loop {
-    left = likeness.group(grid.left, best.right)
-    var next = Grouping { left, right: likeness.group(grid.right, left) }
+    left = likeness.cluster(grid.left, best.right)
+    var next = Clustering { left, right: likeness.cluster(grid.right, left) }
     grid.prune(edit next)
     length = grid.length(next)
     if length >= shortest { return best }
@@ -50,17 +50,17 @@ fn best_grouping(grid: Grid) -> Grouping {
   }
 }
 
-// Adds the groups to the designer's classes. Their glyphs are in order of name.
-fn classes_of(side: Side, groups: Groups, given: Classes) -> Classes {
+// Adds the clusters to the designer's classes. Their glyphs are in order of name.
+fn named_classes(side: Side, clusters: Clusters, given: Classes) -> Classes {
   claim result.includes(given)
 
   var classes = copy given
   for at, class in side.given {
-    newcomers = groups.members[at].filter(glyph => not given.class_of.has(side.names[glyph]))
+    newcomers = clusters.members[at].filter(glyph => not given.class_of.has(side.names[glyph]))
     add_all(edit classes, side, newcomers, class.name)
   }
 
-  formed = groups.members[side.given.size..].filter(glyphs => glyphs.size > 1)
+  formed = clusters.members[side.given.size..].filter(glyphs => glyphs.size > 1)
   wanted = Set.of(formed.map(glyphs => shortest_name(side, glyphs)))
   for glyphs in formed {
     add_all(edit classes, side, glyphs, free_name(shortest_name(side, glyphs), given, wanted))
@@ -73,13 +73,14 @@ fn add_all(edit classes: Classes, side: Side, glyphs: [Size], class: ClassName) 
   claim classes.includes(old classes)
 
   for glyph in glyphs {
-    if not classes.add(side.names[glyph], class) { panic("a glyph is in only one group") }
+    if not classes.add(side.names[glyph], class) { panic("a glyph is in only one cluster") }
   }
 }
 
 // A class takes its shortest name, which is usually the letter without an accent.
 fn shortest_name(side: Side, glyphs: [Size]) -> ClassName {
-  shortest = glyphs.min_by(glyph => side.names[glyph].char_count()) else panic("no group is empty")
+  shortest =
+    glyphs.min_by(glyph => side.names[glyph].char_count()) else panic("no cluster is empty")
   side.names[shortest]
 }
 
@@ -98,13 +99,13 @@ fn free_name(name: Str, given: Classes, wanted: Set<ClassName>) -> ClassName {
 // Leaves out the exceptions that the plans do, which ClassTable.of adds.
 fn planned_entries(
   grid: Grid,
-  grouping: Grouping,
+  clustering: Clustering,
   left: Classes,
   right: Classes,
 ) -> Map<Rule, Spacing> {
   var entries = Map<Rule, Spacing>()
-  for glyphs in grouping.left.members {
-    grid.left.each_block(glyphs, grouping.right, block => {
+  for glyphs in clustering.left.members {
+    grid.left.each_block(glyphs, clustering.right, block => {
       whole = Rule {
         left: class_or_glyph(left, grid.left.names[block.rows[0]]),
         right: class_or_glyph(right, grid.right.names[block.columns[0]]),

@@ -118,7 +118,7 @@ test "a name that's taken on that side is numbered" {
 test "the table is as long as the search measured, and no longer than the pairs" (sample: Sample) {
   kerning = sample.kerning()
   grid = Grid.of(kerning)
-  expect condense(kerning).entries.size == grid.length(best_grouping(grid)) <= kerning.pairs.size
+  expect condense(kerning).entries.size == grid.length(best_clustering(grid)) <= kerning.pairs.size
 }
 
 test "the order of the pairs makes no difference" (sample: Sample) {

@@ -12,7 +12,7 @@ pub data Files { groups: Value, kerning: Value }
 
 // The table has all the classes, so only the other groups are copied from the old ones.
 pub fn files_of(condensed: ClassTable, old_groups: [Group]) -> Files {
-  claim stands_for(result.groups, result.kerning, condensed)
+  claim are_files_for(result.groups, result.kerning, condensed)
   claim has_every_group(result.groups, condensed, old_groups)
 
   Files { groups: groups_value(condensed, old_groups), kerning: kerning_value(condensed) }
@@ -20,7 +20,7 @@ pub fn files_of(condensed: ClassTable, old_groups: [Group]) -> Files {
 
 // A font tool that reads these files finds the table's spacing for every pair, and no glyph in two
 // classes on one side.
-pub spec fn stands_for(groups: Value, kerning: Value, condensed: ClassTable) -> Bool {
+pub spec fn are_files_for(groups: Value, kerning: Value, condensed: ClassTable) -> Bool {
   (every pair: Pair {
     ufo.spacing(groups, kerning, pair) == condensed.spacing(pair)
   })
@@ -71,9 +71,9 @@ pub proof fn equal_groups(first: Value, second: Value, condensed: ClassTable, ol
 
 // Values that are equal to the files stand for the table too.
 pub proof fn equal_files(files: Files, groups: Value, kerning: Value, condensed: ClassTable) {
-  require stands_for(files.groups, files.kerning, condensed)
+  require are_files_for(files.groups, files.kerning, condensed)
   require groups == files.groups and kerning == files.kerning
-  claim stands_for(groups, kerning, condensed)
+  claim are_files_for(groups, kerning, condensed)
 
   prove every left: Text, right: Text {
     ufo.number_at(ufo.entries(kerning), left, right)
@@ -96,7 +96,8 @@ fn groups_value(condensed: ClassTable, old_groups: [Group]) -> Value {
   claim lists_classes(ufo.entries(result), condensed.right, right_prefix)
   claim has_every_group(result, condensed, old_groups)
 
-  classes = groups_of(condensed.left, left_prefix) + groups_of(condensed.right, right_prefix)
+  classes =
+    class_entries(condensed.left, left_prefix) + class_entries(condensed.right, right_prefix)
   sorted_dict(classes + other_groups(old_groups))
 }
 
@@ -114,7 +115,7 @@ fn group_entry(key: Str, glyphs: [Glyph]) -> Entry {
   Entry { key: :text(key), value: :array(glyphs.map(glyph => Value.text(glyph))) }
 }
 
-fn groups_of(classes: Classes, prefix: Str) -> List<Entry> {
+fn class_entries(classes: Classes, prefix: Str) -> List<Entry> {
   claim lists_classes(result, classes, prefix)
   claim has_classes(result, classes, prefix)
   claim every group in result { group.key is :text(key) and key.starts_with(prefix) }

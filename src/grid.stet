@@ -6,18 +6,18 @@ import ./row_worth { RowWorth }
 
 // The kerning as seen from one side of the pairs, with that side's glyphs as the rows. Glyphs are
 // numbered in order of name, so the order of the designer's files makes no difference.
-pub data Side { names: List<Glyph>, rows: List<List<Cell>>, given: List<GivenClass> }
+pub data Side { names: List<Glyph>, rows: List<List<Cell>>, given: List<NumberedClass> }
 
-// One of the designer's classes.
-pub data GivenClass {
+// One of the designer's classes, with its glyphs as their numbers.
+pub data NumberedClass {
   name: ClassName,
   glyphs: List<Size>,  // those that she put in it
   // kerned glyphs that had no class, and are spaced exactly like all of hers
   twins: List<Size> = [],
 }
 
-// The glyphs that it has in every grouping.
-pub fn GivenClass.core(self) -> List<Size> { (@glyphs + @twins).sorted() }
+// The glyphs that it has in every clustering.
+pub fn NumberedClass.core(self) -> List<Size> { (@glyphs + @twins).sorted() }
 
 // Glyphs that aren't kerned on a side are left out of it, unless she put them in a class there.
 pub data Grid { left: Side, right: Side }
@@ -45,7 +45,7 @@ fn Side.of(numbers: Map<Glyph, Size>, cells: [Cell], classes: Classes) -> Side {
   var rows = List.filled(numbers.size, List<Cell>())
   for cell in cells { rows[cell.row].push(cell) }
   for edit row in rows { row.sort_by_int(cell => cell.column) }
-  given = classes.members.keys().sorted().map(name => GivenClass {
+  given = classes.members.keys().sorted().map(name => NumberedClass {
     name,
     glyphs: classes.members[name].map(glyph => numbers[glyph]).sorted(),
   })
@@ -74,65 +74,68 @@ pub fn Side.classless(self) -> List<Size> {
   List<Size>.filled_by(@names.size, glyph => glyph).filter(glyph => not classed.has(glyph))
 }
 
-// Divides up all of a side's glyphs. The side's given classes come first, in their order. Any other
-// group of two or more is a new class.
-pub type Groups { pub readonly members: List<List<Size>>, pub readonly group_of: List<Size> }
+// Divides all of a side's glyphs into clusters, which are the search's candidates for classes. The
+// side's given classes come first, in their order. Any other cluster of two or more is a new class.
+pub type Clusters { pub readonly members: List<List<Size>>, pub readonly cluster_of: List<Size> }
 
-pub fn Groups.of(take members: List<List<Size>>) -> Groups {
-  var group_of = List<Size>.filled(members.sum(glyphs => glyphs.size), 0)
-  for group, glyphs in members {
-    for glyph in glyphs { group_of[glyph] = group }
+pub fn Clusters.of(take members: List<List<Size>>) -> Clusters {
+  var cluster_of = List<Size>.filled(members.sum(glyphs => glyphs.size), 0)
+  for cluster, glyphs in members {
+    for glyph in glyphs { cluster_of[glyph] = cluster }
   }
 
-  Groups { members, group_of }
+  Clusters { members, cluster_of }
 }
 
-pub fn Side.ungrouped(self) -> Groups { Groups.of(List.filled_by(@names.size, glyph => [glyph])) }
+pub fn Side.unclustered(self) -> Clusters {
+  Clusters.of(List.filled_by(@names.size, glyph => [glyph]))
+}
 
-// Visits each block between these glyphs and a group on the other side, unless it's all unkerned.
-pub fn Side.each_block(self, glyphs: [Size], others: Groups, visit: fn(Block)) {
-  var by_group = Map<Size, List<Cell>>()
+// Visits each block between these glyphs and a cluster on the other side, unless it's all unkerned.
+pub fn Side.each_block(self, glyphs: [Size], others: Clusters, visit: fn(Block)) {
+  var by_cluster = Map<Size, List<Cell>>()
   for glyph in glyphs {
     for cell in @rows[glyph] {
-      by_group.get_or_insert(others.group_of[cell.column], []).push(cell)
+      by_cluster.get_or_insert(others.cluster_of[cell.column], []).push(cell)
     }
   }
 
-  for group, cells in by_group {
-    visit(Block { rows: glyphs, columns: others.members[group], cells })
+  for cluster, cells in by_cluster {
+    visit(Block { rows: glyphs, columns: others.members[cluster], cells })
   }
 }
 
-// Returns how many entries these glyphs take if they're one group.
-pub fn Side.length(self, glyphs: [Size], others: Groups) -> Int {
+// Returns how many entries these glyphs take if they're one cluster.
+pub fn Side.length(self, glyphs: [Size], others: Clusters) -> Int {
   var length = 0
   @each_block(glyphs, others, block => { length += block.plan().length })
   length
 }
 
-pub data Grouping { left: Groups, right: Groups }
+// The clusters on both sides.
+pub data Clustering { left: Clusters, right: Clusters }
 
-pub fn Grid.length(self, grouping: Grouping) -> Int {
-  grouping.left.members.sum(glyphs => @left.length(glyphs, grouping.right))
+pub fn Grid.length(self, clustering: Clustering) -> Int {
+  clustering.left.members.sum(glyphs => @left.length(glyphs, clustering.right))
 }
 
 // Breaks up every new class that doesn't shorten the table, and takes out of the given classes
 // every newcomer that doesn't. That can change what's saved on the other side, so this goes on
 // until all that are left are worth keeping.
-pub fn Grid.prune(self, edit grouping: Grouping) {
+pub fn Grid.prune(self, edit clustering: Clustering) {
   loop {
-    left_changed = @left.prune(edit grouping.left, grouping.right)
-    right_changed = @right.prune(edit grouping.right, grouping.left)
+    left_changed = @left.prune(edit clustering.left, clustering.right)
+    right_changed = @right.prune(edit clustering.right, clustering.left)
     if not left_changed and not right_changed { return }
   }
 }
 
-// Returns whether it split any group.
-fn Side.prune(self, edit groups: Groups, others: Groups) -> Bool {
-  var kept = List<List<Size>>(), formed = copy groups.members[@given.size..]
+// Returns whether it split any cluster.
+fn Side.prune(self, edit clusters: Clusters, others: Clusters) -> Bool {
+  var kept = List<List<Size>>(), formed = copy clusters.members[@given.size..]
   for at, class in @given {
-    staying = @worth_keeping(class, groups.members[at], others)
-    leaving = Set.of(groups.members[at]).difference(Set.of(staying)).keys()
+    staying = @worth_keeping(class, clusters.members[at], others)
+    leaving = Set.of(clusters.members[at]).difference(Set.of(staying)).keys()
     formed.append(leaving.group_by(glyph => spacings(@rows[glyph])).values())
     kept.push(staying)
   }
@@ -145,14 +148,14 @@ fn Side.prune(self, edit groups: Groups, others: Groups) -> Bool {
     }
   }
 
-  has_changed = kept.size > groups.members.size
-  groups = Groups.of(kept)
+  has_changed = kept.size > clusters.members.size
+  clusters = Clusters.of(kept)
   has_changed
 }
 
 // Takes newcomers out of a given class until each one that's left shortens the table. A twin can't
 // be taken out, but always shortens it when the class is just its core.
-fn Side.worth_keeping(self, class: GivenClass, glyphs: [Size], others: Groups) -> List<Size> {
+fn Side.worth_keeping(self, class: NumberedClass, glyphs: [Size], others: Clusters) -> List<Size> {
   hers = Set.of(class.glyphs)
   core = Set.of(class.core())
   var kept = copy glyphs
@@ -167,8 +170,8 @@ fn Side.worth_keeping(self, class: GivenClass, glyphs: [Size], others: Groups) -
   kept
 }
 
-// Returns the newcomers that could each leave the group without lengthening the table.
-fn Side.saving_nothing(self, newcomers: [Size], glyphs: [Size], others: Groups) -> Set<Size> {
+// Returns the newcomers that could each leave the cluster without lengthening the table.
+fn Side.saving_nothing(self, newcomers: [Size], glyphs: [Size], others: Clusters) -> Set<Size> {
   // A glyph is blank in most blocks, so `extra` has just how it differs from one that's blank in
   // all.
   var if_blank = 0, extra = Map<Size, Int>.of(glyphs, glyph => (glyph, 0))
@@ -181,6 +184,6 @@ fn Side.saving_nothing(self, newcomers: [Size], glyphs: [Size], others: Groups) 
   Set.of(newcomers.filter(glyph => if_blank + extra[glyph] <= 0))
 }
 
-fn Side.is_shorter_as_class(self, glyphs: [Size], others: Groups) -> Bool {
+fn Side.is_shorter_as_class(self, glyphs: [Size], others: Clusters) -> Bool {
   @length(glyphs, others) < glyphs.sum(glyph => @length([glyph], others))
 }

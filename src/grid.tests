@@ -11,33 +11,33 @@ test "kerned glyphs are numbered by name" {
 
 test "a class that saves an entry is kept" {
   grid = Grid.of(kerning_of(["A Aacute / V / -80"]))
-  var grouping = Grouping { left: Groups.of([[0, 1]]), right: grid.right.ungrouped() }
-  grid.prune(edit grouping)
-  expect grouping.left.members == [[0, 1]] and grid.length(grouping) == 1
+  var clustering = Clustering { left: Clusters.of([[0, 1]]), right: grid.right.unclustered() }
+  grid.prune(edit clustering)
+  expect clustering.left.members == [[0, 1]] and grid.length(clustering) == 1
 }
 
 test "a class that only breaks even is broken up" {
   grid = Grid.of(kerning_of(["A / V / -80", "L / V / -70"]))
-  var grouping = Grouping { left: Groups.of([[0, 1]]), right: grid.right.ungrouped() }
-  grid.prune(edit grouping)
-  expect grouping.left.members == [[0], [1]] and grid.length(grouping) == 2
+  var clustering = Clustering { left: Clusters.of([[0, 1]]), right: grid.right.unclustered() }
+  grid.prune(edit clustering)
+  expect clustering.left.members == [[0], [1]] and grid.length(clustering) == 2
 }
 
 test "of two classes that save the same entry, one is kept" {
   grid = Grid.of(kerning_of(["A Aacute / V W / -80", "Aacute / W / 0"]))
-  var grouping = Grouping { left: Groups.of([[0, 1]]), right: Groups.of([[0, 1]]) }
-  grid.prune(edit grouping)
-  expect grouping.left.members == [[0], [1]] and grouping.right.members == [[0, 1]]
-  expect grid.length(grouping) == 2
+  var clustering = Clustering { left: Clusters.of([[0, 1]]), right: Clusters.of([[0, 1]]) }
+  grid.prune(edit clustering)
+  expect clustering.left.members == [[0], [1]] and clustering.right.members == [[0, 1]]
+  expect grid.length(clustering) == 2
 }
 
 // Starts with every left glyph in the one given class.
 fn pruned(lines: [Str], class: Str) -> List<Text> {
   grid = Grid.of(kerning_of(lines), given_of(["public.kern1.mine: {class}"]))
   everything = List<Size>.filled_by(grid.left.names.size, glyph => glyph)
-  var grouping = Grouping { left: Groups.of([everything]), right: grid.right.ungrouped() }
-  grid.prune(edit grouping)
-  grouping.left.members.map(glyphs => glyphs.map(glyph => grid.left.names[glyph]).join(" "))
+  var clustering = Clustering { left: Clusters.of([everything]), right: grid.right.unclustered() }
+  grid.prune(edit clustering)
+  clustering.left.members.map(glyphs => glyphs.map(glyph => grid.left.names[glyph]).join(" "))
 }
 
 test "newcomers that only break even are taken out, and stay together if they're identical" {

@@ -1,24 +1,24 @@
 // Decides which glyphs on one side behave enough alike to share a class.
-import ./grid { Groups, Side }
+import ./grid { Clusters, Side }
 import ./kerning { Spacing, unkerned }
 import ./tally { Tally }
 
-// A glyph's usual spacing against a group on the other side.
-data Habit { group: Size, spacing: Spacing }
+// A glyph's usual spacing against a cluster on the other side.
+data Habit { cluster: Size, spacing: Spacing }
 
-// Glyphs with exactly the same habits, which are in order of group and are never unkerned.
+// Glyphs with exactly the same habits, which are in order of cluster and are never unkerned.
 data Family { habits: List<Habit>, glyphs: List<Size> }
 
-// Groups only the glyphs that have exactly the same pairs.
-pub fn group_identical(side: Side, other_side: Side) -> Groups {
-  families = families_of(side, other_side.ungrouped())
-  Groups.of(side.given.map(class => class.core()) + families.map(family => family.glyphs))
+// Clusters only the glyphs that have exactly the same pairs.
+pub fn cluster_identical(side: Side, other_side: Side) -> Clusters {
+  families = families_of(side, other_side.unclustered())
+  Clusters.of(side.given.map(class => class.core()) + families.map(family => family.glyphs))
 }
 
-// Groups a side's glyphs, given the groups on the other side. Each family joins the closest of the
-// groups so far, beginning with the designer's classes, or else leads a new one. The largest go
-// first, since they're likeliest to show what she meant.
-pub fn group(side: Side, others: Groups) -> Groups {
+// Clusters a side's glyphs, given the clusters on the other side. Each family joins the closest of
+// the clusters so far, beginning with the designer's classes, or else leads a new one. The largest
+// go first, since they're likeliest to show what she meant.
+pub fn cluster(side: Side, others: Clusters) -> Clusters {
   var leaders = Leaders {}, members = side.given.map(class => class.core())
   for glyphs in members { leaders.add(habits_of(side, glyphs, others)) }
 
@@ -34,7 +34,7 @@ pub fn group(side: Side, others: Groups) -> Groups {
   }
 
   for edit glyphs in members { glyphs.sort() }
-  Groups.of(members)
+  Clusters.of(members)
 }
 
 // Joining replaces the family's own entries with an exception for each glyph and each difference.
@@ -44,7 +44,7 @@ fn may_join(family: Family, shared: Int, differences: Int) -> Bool {
   shared >= differences and is_worthwhile
 }
 
-fn families_of(side: Side, others: Groups) -> List<Family> {
+fn families_of(side: Side, others: Clusters) -> List<Family> {
   var by_habits = Map<List<Habit>, List<Size>>(), loners = List<Family>()
   for glyph in side.classless() {
     habits = habits_of(side, [glyph], others)
@@ -59,23 +59,23 @@ fn families_of(side: Side, others: Groups) -> List<Family> {
 }
 
 // Taking the commonest spacing hides a slip, and keeps a large class from counting many times.
-fn habits_of(side: Side, glyphs: [Size], others: Groups) -> List<Habit> {
+fn habits_of(side: Side, glyphs: [Size], others: Clusters) -> List<Habit> {
   var tallies = Map<Size, Tally>()
   for glyph in glyphs {
     for cell in side.rows[glyph] {
-      group = others.group_of[cell.column]
-      pair_count = glyphs.size * others.members[group].size
-      tallies.get_or_insert_by(group, () => Tally.new(pair_count)).add(cell.spacing)
+      cluster = others.cluster_of[cell.column]
+      pair_count = glyphs.size * others.members[cluster].size
+      tallies.get_or_insert_by(cluster, () => Tally.new(pair_count)).add(cell.spacing)
     }
   }
 
-  var habits = tallies.map((group, tally) => Habit { group, spacing: tally.commonest() })
+  var habits = tallies.map((cluster, tally) => Habit { cluster, spacing: tally.commonest() })
   habits.retain(habit => habit.spacing != unkerned)
-  habits.sort_by_int(habit => habit.group)
+  habits.sort_by_int(habit => habit.cluster)
   habits
 }
 
-// The habits of each given class's core, and of each other group's first family. The index saves
+// The habits of each given class's core, and of each other cluster's first family. The index saves
 // comparing with those that share none.
 type Leaders { habits: List<List<Habit>> = [], having: Map<Habit, List<Size>> = Map() }
 
@@ -97,7 +97,7 @@ fn Leaders.closest(self, family: Family) -> Size? {
   for leader, shared in shared_with {
     // Each habit that isn't shared is a difference, which rules out most leaders cheaply.
     if shared == 0 or not may_join(family, shared, family.habits.size - shared) { continue }
-    differences = groups_in_either(family.habits, @habits[leader]) - shared
+    differences = clusters_in_either(family.habits, @habits[leader]) - shared
     if differences < fewest and may_join(family, shared, differences) {
       closest = leader
       fewest = differences
@@ -107,11 +107,11 @@ fn Leaders.closest(self, family: Family) -> Size? {
   closest
 }
 
-fn groups_in_either(first: [Habit], second: [Habit]) -> Int {
+fn clusters_in_either(first: [Habit], second: [Habit]) -> Int {
   var in_both = 0, at = 0
   for habit in first {
-    while at < second.size and second[at].group < habit.group { at += 1 }
-    if at < second.size and second[at].group == habit.group { in_both += 1 }
+    while at < second.size and second[at].cluster < habit.cluster { at += 1 }
+    if at < second.size and second[at].cluster == habit.cluster { in_both += 1 }
   }
 
   first.size + second.size - in_both

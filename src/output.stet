@@ -6,7 +6,7 @@ import grants
 import io
 import ./class_table { ClassTable }
 import ./earlier
-import ./export { equal_files, equal_groups, files_of, has_every_group, stands_for }
+import ./export { equal_files, equal_groups, files_of, has_every_group, are_files_for }
 import ./groups { Group }
 import ./layout { Staging, groups_plist, inside, kerning_plist }
 import ./leftover { Warning }
@@ -114,7 +114,7 @@ fn fill_draft(folder: Path, staging: Staging, condensed: ClassTable, old_groups:
       any Plists.read(_, kerning_name) returned :ok((kerning, _)) {
         groups_name == "{staging.name()}/groups.plist"
           and kerning_name == "{staging.name()}/kerning.plist"
-          and stands_for(groups, kerning, condensed)
+          and are_files_for(groups, kerning, condensed)
           and has_every_group(groups, condensed, old_groups)
       }
     }
