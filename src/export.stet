@@ -1,7 +1,8 @@
 // Turns a class table into the values of a UFO 3 font's groups.plist and kerning.plist.
 must only panic explicitly
 
-import ./class_table { ClassTable, Rule, Term }
+import ./class_keys { is_key_for, key_for, lists_classes }
+import ./class_table { ClassTable, Rule }
 import ./classes { Classes }
 import ./groups { Group }
 import ./kerning { Glyph, Pair, Spacing, is_class_key, left_prefix, right_prefix }
@@ -123,18 +124,6 @@ fn class_entries(classes: Classes, prefix: Str) -> List<Entry> {
   classes.members.map((class, glyphs) => group_entry(key_for(:class(class), prefix), glyphs))
 }
 
-// Each glyph is listed under its class's key, and under no other.
-pub spec fn lists_classes(groups: [Entry], classes: Classes, prefix: Str) -> Bool {
-  every glyph: Glyph {
-    classes.class_of.has(glyph) == (any group in groups { ufo.is_member(group, prefix, glyph) })
-      and every group in groups {
-        if ufo.is_member(group, prefix, glyph) {
-          group.key is :text(key) and is_key_for(key, :class(classes.class_of[glyph]), prefix)
-        }
-      }
-  }
-}
-
 fn kerning_value(condensed: ClassTable) -> Value {
   claim every rule: Rule, left: Text, right: Text {
     if is_key_for(left, rule.left, left_prefix) and is_key_for(right, rule.right, right_prefix) {
@@ -175,22 +164,6 @@ fn row_value(row: Map<Text, Spacing>) -> Value {
   claim every right: Text { ufo.number_in(ufo.entries(result), right) == row.get(right) }
 
   sorted_dict(row.map((right, spacing) => Entry { key: :text(right), value: number_for(spacing) }))
-}
-
-fn key_for(term: Term, prefix: Str) -> Text {
-  claim is_key_for(result, term, prefix)
-
-  match term {
-    :glyph(glyph) => glyph
-    :class(class) => "{prefix}{class}"
-  }
-}
-
-pub spec fn is_key_for(key: Str, term: Term, prefix: Str) -> Bool {
-  match term {
-    :glyph(glyph) => key == glyph
-    :class(class) => key.bytes == prefix.bytes + class.bytes
-  }
 }
 
 fn number_for(spacing: Spacing) -> Value {

@@ -1,7 +1,7 @@
 // Works out the spacing that the designer's kerning and classes give each separate pair.
+import ./class_keys { is_key_for, lists_classes }
 import ./class_table { ClassTable, Rule, Term }
 import ./classes { GivenClasses }
-import ./export { is_key_for, lists_classes }
 import ./input { KerningFile, Keys }
 import ./kerning { Kerning, Pair, Spacing, left_prefix, right_prefix }
 import ./plists { Value }

@@ -1,8 +1,8 @@
 // The groups in the designer's groups.plist, and the kerning classes among them.
 must only panic explicitly
 
+import ./class_keys { is_key_for, lists_classes }
 import ./classes { ClassName, Classes, GivenClasses }
-import ./export { is_key_for, lists_classes }
 import ./kerning { Glyph, left_prefix, right_prefix }
 import ./plists { Entry, Value }
 import ./ufo

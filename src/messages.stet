@@ -111,7 +111,8 @@ fn leftover_line(leftover: Leftover, destination: Str) -> Text {
       "replaced {destination}, but kept the earlier result in {place}, since you were saving in it"
     :not_put_back(staging, cause) => "couldn't write {destination}, and the earlier result "
       + "or what you've just saved may be in {staging.name()} beside it: {cause}"
-    :not_removed(staging, cause) => "replaced {destination}, but couldn't remove the earlier result from {staging.name()}: {cause}"
+    :not_removed(staging, cause) => "replaced {destination}, but couldn't remove the earlier "
+      + "result from {staging.name()}: {cause}"
   }
 }
 
