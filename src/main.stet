@@ -159,6 +159,10 @@ fn run(options: Options) {
   Font { groups, classes, kerning, entry_count } = font.read(options)
   given = if options.regroup { GivenClasses {} } else { classes }
   condensed = condense(kerning, given)
+
+  // The claim on keeping the designer's classes, above, needs this step.
+  prove options.regroup or are_all_among(groups, condensed.left, condensed.right)
+
   findings = report.summary(entry_count, condensed, given)
     + report.slip_lines(slips.find(kerning, condensed, given))
 
