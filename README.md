@@ -1,16 +1,25 @@
 # Kerning Class Finder
 
-Condenses a font's kerning pairs into left classes, right classes and a few exceptions, without
-changing the spacing of any pair. It builds on any classes that the font already has, and points out
-lone exceptions that look like slips.
+This program is for a font designer who has kerned thousands of separate pairs by hand, many of
+which repeat one adjustment for a letter and its accented cousins. It condenses those pairs into
+left classes, right classes and a few exceptions, without changing the spacing of any pair. It builds
+on any classes that the font already has, and points out lone exceptions that look like slips. It
+writes two new files, and leaves your own as they are.
+
+It's proved that every pair keeps its spacing, that no glyph is in two classes on one side, and that
+nothing is written if a glyph is missing. Reading and writing the files' bytes, choosing the classes
+and finding slips are only tested. [How sure it is](#how-sure-it-is) has the details.
 
 ## Try it
 
-    stet build                               # writes tmp/main, which needs tmp/main.foreign beside it
-    python3 sample/make_font.py tmp/demo     # makes up a font
+You need Stet and Python 3. From this folder, build the program, make up a font in a new folder, and
+condense it:
+
+    stet build
+    python3 sample/make_font.py tmp/demo
     tmp/main --folder tmp/demo
 
-It prints:
+The last command prints:
 
     Pairs read:     12,326
     Entries:        352, including 9 exceptions
@@ -24,36 +33,37 @@ It prints:
       Wgrave aring is -51, but 13 of 13 similar pairs are -50 (nudged by accident?)
     Wrote groups.plist and kerning.plist in tmp/demo/classes
 
-Slips are kept as they are. To mend one, change your own kerning and run it again with `--replace`.
+The program is tmp/main. If you move it, keep tmp/main.foreign beside it.
 
-## Running it again
+## Use it on your font
 
-`--replace` puts this run's result in place of the earlier one in `--out`, both files in one step,
-and keeps no copy. The report then ends:
+For a UFO 3 font named My.ufo, run this, or add `--dry-run` to see the report and write nothing:
 
-    Replaced groups.plist and kerning.plist in tmp/demo/classes
+    tmp/main --folder My.ufo --glyphs glyphs/contents.plist
 
-If there's no such folder yet, it makes no difference. A run that stops leaves the earlier result as
-it was, unless the disk fails just as that's being put back or removed. Then you're told where it
-is.
+It writes groups.plist and kerning.plist in My.ufo/classes, where your font doesn't use them yet. To
+put them to use:
 
-So that your own files are safe, it only replaces a result that this program wrote, with both files
-unchanged since, and only if the run doesn't read either of them. The folder may hold nothing else
-but a `.DS_Store`, which goes with it. Otherwise it exits with 2, names what's in the way, and
-changes nothing. It needs a disk that can swap two folders, which some network disks can't.
+1. Look through the possible slips. They're kept as they are, so to mend one, change your own
+   kerning and run the command again with `--replace`.
+2. Close the font in your editor, and make a backup of it.
+3. Copy both files to the top of My.ufo, in place of any that are there. They only work as a pair,
+   since the new kerning names the classes in the new groups.
 
-It knows a result by a mark: each file ends with an XML comment that holds checksums. That has two
-limits. A result from before there were marks can still be read, but isn't replaced. And an exact
-copy of a result passes for one.
+       cp My.ufo/classes/groups.plist My.ufo/classes/kerning.plist My.ufo/
 
-What you save in `--out` during a run isn't lost. Before the swap, it stops the replacement. Later,
-it may be in the folder that has to go: the new result if the run fails, or else the earlier one.
-That folder is then kept as `kept-…` beside `--out`, and the run names it and exits with 3. A file
-that a program still has open for writing counts too, but that can only be seen on Linux, on a local
-disk.
+4. Delete My.ufo/classes, and open the font again. No font editor has been tried with these files,
+   so keep the backup until you've seen that yours reads them.
 
-A run that reads a result just as it's replaced gets both earlier files or both new ones, or else
-exits with 2 and tells you to run it again.
+## Which slips it finds
+
+A possible slip is an exception for one pair, when most of the similar pairs in its classes agree on
+another spacing. Two kinds of slip aren't pointed out:
+
+- A slip against a whole class isn't found. If five As are -80 against a class of V, W and Y, except
+  that Aacute is 80 against all three, nothing is reported.
+- Nor is a slip that keeps its glyph out of the class. If five As are kerned only against V, four by
+  -80 and Aacute by 80, then Aacute joins no class, and has no similar pairs.
 
 ## If your font has classes
 
@@ -101,22 +111,51 @@ with 2 for a wrong or missing option, a file that's unreadable or changes as it'
 that exists and isn't to be replaced or can't be, and with 3 if the output couldn't be written or a
 folder had to be kept.
 
+## Replacing an earlier result
+
+`--replace` puts this run's result in place of the earlier one in `--out`, both files in one step,
+and keeps no copy. The report then ends:
+
+    Replaced groups.plist and kerning.plist in tmp/demo/classes
+
+If there's no such folder yet, `--replace` makes no difference. The new folder and its files get
+fresh permissions, so any that you set on the earlier result are lost. A run that stops leaves the
+earlier result as it was, unless the disk fails just as that's being put back or removed. Then it
+exits with 3 and tells you where that result is.
+
+So that your own files are safe, it only replaces a result that this program wrote, with both files
+unchanged since, and only if the run doesn't read either of them. The folder may hold nothing else
+but a `.DS_Store`, which goes with it. Otherwise it exits with 2, names what's in the way, and
+changes nothing. It needs a disk that can swap two folders, which some network disks can't.
+
+It knows a result by a mark: each file ends with an XML comment that holds checksums. That has two
+limits. A result from before there were marks can still be read, but isn't replaced. And an exact
+copy of a result passes for one.
+
+What you save in `--out` during a run isn't lost. Before the swap, it stops the replacement. Later,
+it may be in the folder that has to go: the new result if the run fails, or else the earlier one.
+That folder is then kept as `kept-…` beside `--out`, and the run names it and exits with 3. A file
+that a program still has open for writing counts too, but that can only be seen on Linux, on a local
+disk.
+
+A run that reads a result just as it's replaced gets both earlier files or both new ones, or else
+exits with 2 and tells you to run it again.
+
 ## How it groups
 
 It starts from the glyphs with identical pairs. Then it regroups each side in turn, by each glyph's
 usual spacing against the other side's classes, for as long as the table gets shorter. A glyph may
 join a class if it agrees with the class's first glyphs in at least half of the places where either
 is kerned. A new class that saves no entry is broken up, and a newcomer that saves none is taken out
-of your class. The table is short, but may not be the shortest possible. Where to look:
-src/likeness.stet groups, src/grid.stet prunes, src/block.stet chooses entries, and
-src/class_table.stet keeps the spacing.
+of your class. The table is short, but may not be the shortest possible.
 
 ## How sure it is
 
 The proofs run from the values that plistlib reads in your files to the values that it reads back
-from the new ones. What those values mean is defined in src/ufo.stet, so read that as part of the
-claims. The main ones are in src/main.stet, src/input.stet, src/groups.stet, src/export.stet,
-src/output.stet and src/earlier.stet.
+from the new ones. What those values mean is defined in src/ufo.stet, and paths are made in
+src/layout.stet, so read those as part of the claims. The main claims are in src/main.stet,
+src/input.stet, src/missing.stet, src/groups.stet, src/export.stet, src/output.stet and
+src/earlier.stet.
 
 **Proved**
 - The table gives every pair the spacing that your kerning and classes give it, including pairs that
@@ -138,6 +177,9 @@ src/output.stet and src/earlier.stet.
 - With `--replace`, the finished draft is only swapped with `--out` after a check that `--out` is an
   earlier result and holds none of the run's inputs. A replacement that succeeds has made the swap,
   and hasn't undone it.
+- Apart from swaps, a replacement renames nothing outside the run's hidden `.draft-…` folder. That
+  folder may become `kept-…`, and its groups.plist and kerning.plist may be moved aside within it,
+  and back.
 - After a swap, a file other than `.DS_Store` is only deleted once it's been read and has passed the
   check on its mark.
 
@@ -164,27 +206,47 @@ If either check fails, the run stops and leaves no output.
   can't follow a link to another of your folders.
 
 **Only tested**
-- plistlib and src/plists.py, which turn bytes into values and back, and that src/ufo.stet's lookup
+- plistlib and src/plists.py turn bytes into values and back correctly, and src/ufo.stet's lookup
   is UFO 3's. A separate lookup in Python checks every pair in the written files of the sample font,
   of twenty noisy ones, of a hundred with groups, and of two large ones. No font editor has been
   tried.
-- That no part of an XML file is passed over. Some 600 small edits of a kerning file are each read
-  in full or refused.
-- That a valid font does get its files, and that its classes list only its own glyphs, once each.
-- That the search always passes the check on classes, and that the check counts correctly. It's
-  compared with every table that lacks the class, on fonts of three glyphs, and Python counts again
-  from the written files of the fonts above.
-- The other rules about your classes: the order of their glyphs, who joins them, those with one
-  glyph or none, and that the program's own output never gives a longer table. Python checks each in
-  the hundred fonts with groups, and that `--regroup` gives the answer for a font with no classes.
+- No part of an XML file is passed over. Some 600 small edits of a kerning file are each read in
+  full or refused.
+- A valid font does get its files, and its classes list only its own glyphs, once each.
+- The search always passes the check on classes, and the check counts correctly. It's compared with
+  every table that lacks the class, on fonts of three glyphs, and Python counts again from the
+  written files of the fonts above.
+- Python checks the other rules about your classes in the hundred fonts with groups: the order of
+  their glyphs, who joins them, those with one glyph or none, and that the program's own output
+  never gives a longer table. It also checks that `--regroup` gives the answer for a font with no
+  classes.
 - A left glyph's exception never crosses a right glyph's.
-- Which glyphs are grouped, what their classes are named, and what is called a slip.
-- The printing of the report, of faults and of missing glyphs, and the exit codes.
+- Tests cover which glyphs are grouped, what their classes are named, and what is called a slip.
+- They also cover the wording of the report and the messages, and the exit codes.
 - A crash or a second run leaves both files or neither, and with `--replace` both earlier files or
   both new ones.
-- That a result with any change to either file isn't replaced, and that what you save in `--out`
-  survives. A file is saved before each of a run's file operations in turn.
-- That the right groups are read with your kerning. Many spellings and links are tried without
+- A result with any change to either file isn't replaced, and what you save in `--out` survives. A
+  file is saved before each of a run's file operations in turn.
+- The right groups are read with your kerning. Many spellings and links are tried without
   `--groups`, and so is each order of replacing a result and putting it back while it's read.
 - If the new result or its report can't be written, you still have the earlier one. Each of the
   replacement's file calls is made to fail in turn.
+
+## Finding your way in the code
+
+Start at `run` in src/main.stet. NOTES.md has the rules that aren't given here.
+
+| Job | Modules in src/ |
+|-|-|
+| Reading and checking the font | options, font, subfolder, plists, input, groups, missing, flatten |
+| Choosing the classes | condense, likeness, grid, row_worth |
+| Choosing the entries, and keeping the spacing | block, cost, class_table |
+| Saving and replacing | export, output, earlier, layout, mark, leftover |
+| Telling you what it found | slips, report, messages |
+
+A module's tests are beside it, and src/runs/ has the tests of whole runs, with a file for each
+rule. The scripts in test/ run the built program with the real plistlib. To check everything, run
+`stet prove --thorough`, and then `stet test --thorough --scripts`.
+
+src/ufo.stet, src/savings.stet, the slow models in the tests and test/checks.py may look like copies
+of the code that they check. Keep them separate from it, or one slip would change both.
