@@ -177,9 +177,9 @@ src/earlier.stet.
 - With `--replace`, the finished draft is only swapped with `--out` after a check that `--out` is an
   earlier result and holds none of the run's inputs. A replacement that succeeds has made the swap,
   and hasn't undone it.
-- Apart from swaps, a replacement renames nothing outside the run's hidden `.draft-…` folder. That
-  folder may become `kept-…`, and its groups.plist and kerning.plist may be moved aside within it,
-  and back.
+- Apart from swaps, all that's ever renamed is the run's hidden `.draft-…` folder and the
+  groups.plist and kerning.plist in it. The folder can only become `--out` or `kept-…`, and the
+  files can only be moved aside within it, and back.
 - After a swap, a file other than `.DS_Store` is only deleted once it's been read and has passed the
   check on its mark.
 

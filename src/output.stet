@@ -68,7 +68,7 @@ pub fn save<E>(
     io.rename_new(to: inside(folder, name)) returned _ or earlier.replace(folder, name) returned _
   }
 
-  // A draft that replaces an earlier result has passed that same check.
+  // A draft that replaces an earlier result has passed the same check as one that's renamed.
   claim before earlier.replace(parent, replaced, from, inputs) {
     (parent == folder and replaced == name)
       and (if_taken is :replace(protected) and inputs == protected)
